@@ -6,11 +6,12 @@
 
 pub const max_rate = 1000
 pub const max_amount = 1_000_000_000
+pub const max_delay = 1_000_000
 
 // These ranges keep the clock's arithmetic inside 64 bits.
 pub type Rate = Int where 1 <= it <= max_rate
 pub type Amount = Int where 1 <= it <= max_amount
-pub type Delay = Int where 0 <= it <= 1_000_000
+pub type Delay = Int where 0 <= it <= max_delay
 
 pub data Machine {
   frame_rate: Rate = 24,

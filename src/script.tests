@@ -1,0 +1,107 @@
+const every_part = """
+  # Every kind of line.
+  frame_rate 10
+  sector_bytes 100
+  sectors_per_turn 8
+  sectors_per_tick 4
+  settle_ms 0
+  track_us 7
+  buffer_sectors 20
+
+  scene gate  # the first
+    frames 11-13 250 100
+    frames 14 2000
+    choice at 12 for 250 ms
+    on left moat
+    on right gate
+    then moat
+  scene moat
+    frames 0 1
+    then end
+  scene end
+    frames 1 101
+  """
+
+test "a story with every kind of line" {
+  story = parse(every_part)
+  expect story.machine == Machine {
+    frame_rate: 10,
+    sector_bytes: 100,
+    sectors_per_turn: 8,
+    sectors_per_tick: 4,
+    settle_ms: 0,
+    track_us: 7,
+    buffer_sectors: 20,
+  }
+
+  gate = story.scenes[0]
+  expect gate.name == "gate" and gate.first_number == 11 and gate.sectors() == 27
+  expect gate.frames.map(frame => (frame.offset, frame.sectors))
+    == [(0, 3), (3, 1), (4, 3), (7, 20)]
+  expect gate.exit == :choice(Choice {
+    cue: 1,
+    ticks: 3,
+    buttons: [Button { name: "left", scene: 1 }, Button { name: "right", scene: 0 }],
+    fallback: 1,
+  })
+
+  expect gate.branches() == [1, 0]
+  expect story.scenes[1].exit == :then(2) and story.scenes[2].exit == :ending
+}
+
+test "Windows line endings and a byte-order mark make no difference" {
+  expect parse("\u{feff}" + every_part.replace("\n", "\r\n")) == parse(every_part)
+}
+
+// The lines are separated by semicolons.
+fn complaint(lines: Str) -> Text {
+  _ = parse(lines.replace(";", "\n")) catch e { return "{e.line}: {e.message}" }
+  "accepted"
+}
+
+test "mistakes in settings and headings" {
+  expect complaint("# nothing") == "1: the story has no scenes"
+  expect complaint("rpm 5;scene a") == "1: there's no setting called 'rpm'"
+  expect complaint("settle_ms;scene a") == "1: expected a setting, or 'scene NAME'"
+  expect complaint("frame_rate 0;scene a") == "1: expected a number from 1 to 1000, but found '0'"
+  expect complaint("track_us 1;;track_us 1;scene a") == "3: track_us is already set"
+  expect complaint("scene a b") == "1: expected 'scene NAME'"
+  expect complaint("scene a;scene a") == "2: there's already a scene called 'a'"
+  expect complaint("scene a@b").starts_with("1: 'a@b' can't be a name")
+  expect parse([0xff]) fails Mistake { line: 1, message: "this isn't UTF-8" }
+}
+
+test "mistakes in frames" {
+  expect complaint("scene a") == "1: a scene has to begin with 'frames'"
+  expect complaint("scene a;frames 1") == "2: expected 'frames FIRST-LAST BYTES...'"
+  expect complaint("scene a;frames 5-4 1")
+    == "2: expected a number from 5 to 1000000000, but found '4'"
+  expect complaint("scene a;frames 1 0")
+    == "2: expected a number from 1 to 1000000000, but found '0'"
+  expect complaint("scene a;frames 1 1 1") == "2: there are more sizes than frames"
+  expect complaint("scene a;frames 1-2 1;frames 4 1") == "3: frame 3 has to come next"
+  expect complaint("scene a;frames 1-2 1;frames 2 1") == "3: frame 3 has to come next"
+  expect complaint("scene a;frames 1 524288") == "accepted"
+  expect complaint("scene a;frames 1 524289")
+    == "2: a frame of 524289 bytes doesn't fit in the buffer"
+  expect complaint("scene a;frames 0-10000000 1") == "2: a story can have at most 10000000 frames"
+}
+
+fn exit_complaint(lines: Str) -> Text { complaint("scene a;frames 1-9 1;{lines}") }
+
+test "mistakes in the way out of a scene" {
+  expect exit_complaint("on x a") == "3: expected 'frames', 'choice', 'then' or 'scene'"
+  expect exit_complaint("then") == "3: expected 'then SCENE'"
+  expect exit_complaint("then b") == "3: there's no scene called 'b'"
+  expect exit_complaint("then a;then a") == "4: only a new scene can follow 'then'"
+  expect exit_complaint("scene b;frames 1 1;then a")
+    == "3: no route from the first scene leads to 'b'"
+  expect exit_complaint("choice 1 5") == "3: expected 'choice at FRAME for TIME ms'"
+  expect exit_complaint("choice at 10 for 5 ms")
+    == "3: expected a number from 1 to 9, but found '10'"
+  expect exit_complaint("choice at 9 for 5 ms;then a") == "4: expected 'on BUTTON SCENE'"
+  expect exit_complaint("choice at 9 for 5 ms;on x a").starts_with("3: a choice needs")
+  expect exit_complaint("choice at 9 for 5 ms;on wait a") == "4: a button can't be called 'wait'"
+  expect exit_complaint("choice at 9 for 5 ms;on x a;on x a")
+    == "5: this choice already has a button 'x'"
+}

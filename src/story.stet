@@ -1,0 +1,57 @@
+// A cartoon as its designer describes it, before it has a place on the disc.
+import ./machine { Machine, Amount }
+
+pub type SceneId = Size  // A position in Story.scenes. Play begins with scene 0.
+
+pub data Story { machine: Machine, scenes: List<Scene> }
+
+pub data Scene {
+  name: Text,
+  first_number: Size,  // the designer's number for frames[0]
+  frames: List<Frame>,
+  exit: Exit,
+}
+
+// A frame fills whole sectors. Its offset counts from the start of its scene.
+pub data Frame { offset: Size, sectors: Amount }
+
+pub type Exit = ending | then(SceneId) | choice(Choice)
+
+pub data Choice {
+  cue: Size,    // the position of the frame that opens it
+  ticks: Size,  // the player's reaction time
+  buttons: List<Button>,
+  fallback: SceneId,  // where the story goes when the time runs out
+}
+
+pub data Button { name: Text, scene: SceneId }
+
+pub fn Scene.sectors(self) -> Size {
+  last = @frames[@frames.size - 1]
+  last.offset + last.sectors
+}
+
+// The scenes that can come next, once each.
+pub fn Scene.branches(self) -> List<SceneId> {
+  match @exit {
+    :ending => []
+    :then(next) => [next]
+    :choice(choice) => {
+      var scenes = Set.of(choice.buttons.map(button => button.scene))
+      scenes.add(choice.fallback)
+      scenes.into_list()
+    }
+  }
+}
+
+// The scenes that a player can reach, with those that take fewer branches first.
+pub fn Story.breadth_first(self) -> List<SceneId> {
+  var found = Set<SceneId>(), done = 0
+  found.add(0)
+  while done < found.size {
+    found.extend(@scenes[found.key_at(done)].branches())
+    done += 1
+  }
+
+  found.into_list()
+}
