@@ -55,3 +55,7 @@ pub fn Story.breadth_first(self) -> List<SceneId> {
 
   found.into_list()
 }
+
+pub fn Story.scene_sectors(self) -> List<Size> { @scenes.map(scene => scene.sectors()) }
+
+pub fn Story.script_order(self) -> List<SceneId> { List.filled_by(@scenes.size, id => id) }
