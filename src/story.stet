@@ -12,8 +12,15 @@ pub data Scene {
   exit: Exit,
 }
 
-// A frame fills whole sectors. Its offset counts from the start of its scene.
-pub data Frame { offset: Size, sectors: Amount }
+// A frame fills whole sectors.
+pub data Frame {
+  offset: Size,  // from the start of its scene
+  sectors: Amount,
+
+  // How many beats before it's due the head has to begin reading it, so that by reading straight
+  // on it gets this frame and all the later ones in time.
+  notice: Size = 0,
+}
 
 pub type Exit = ending | then(SceneId) | choice(Choice)
 
@@ -29,6 +36,14 @@ pub data Button { name: Text, scene: SceneId }
 pub fn Scene.sectors(self) -> Size {
   last = @frames[@frames.size - 1]
   last.offset + last.sectors
+}
+
+pub fn Scene.work_out_notices(edit self, machine: Machine) {
+  var later: Size = 0
+  for at in reverse 0..@frames.size {
+    later = @frames[at].sectors + max(later - machine.sectors_per_tick, 0)
+    @frames[at].notice = later
+  }
 }
 
 // The scenes that can come next, once each.

@@ -1,0 +1,45 @@
+import ./script
+
+// A tick is 4 beats, a turn is 8, and the head crosses a track in 1. Each scene fills 10 tracks.
+fn crossroads(buffer_sectors: Int) -> Story {
+  script.parse("""
+    frame_rate 10
+    sector_bytes 1
+    sectors_per_turn 8
+    sectors_per_tick 4
+    settle_ms 0
+    track_us 25000
+    buffer_sectors {buffer_sectors}
+    scene cross
+      frames 1-40 2
+      choice at 30 for 500 ms
+      on left west
+      on right east
+      on up east
+      then pit
+    scene west
+      frames 1-40 2
+    scene east
+      frames 1-40 2
+    scene pit
+      frames 1-40 2
+    """)
+}
+
+fn first_tour(story: Story, order: [SceneId]) -> List<(SceneId, Size)> {
+  Disc(story, order).tours[0].map(lead => (lead.scene, lead.frames))
+}
+
+test "a lead-in lasts as long as the head may take to come back" {
+  // For west that's 20 beats of seek, 16 of turning and 2 of reading, which is 10 ticks.
+  expect first_tour(crossroads(100), [0, 1, 2, 3]) == [(1, 10), (2, 7), (3, 40)]
+}
+
+test "the head visits the nearest branch first" {
+  expect first_tour(crossroads(100), [1, 3, 0, 2]).map(stop => stop.0) == [2, 3, 1]
+}
+
+test "a small buffer is shared, and each branch gets at least a frame" {
+  expect first_tour(crossroads(24), [0, 1, 2, 3]) == [(1, 4), (2, 4), (3, 40)]
+  expect first_tour(crossroads(2), [0, 1, 2, 3]) == [(1, 1), (2, 1), (3, 40)]
+}
