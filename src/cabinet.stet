@@ -1,0 +1,162 @@
+// The cabinet as it runs. Each tick moves the screen, the reaction timer and the head together.
+import ./buffer { Buffer, Picture }
+import ./disc { Disc }
+import ./head { Head }
+import ./story { Scene, SceneId }
+
+// How far the current scene has got with deciding what follows it.
+pub type Prompt =
+  | ending  // Nothing follows.
+  | before_cue
+  | open(Size)  // The player has this many ticks left.
+  | settled(SceneId)
+
+pub type Event =
+  // Each of these lasts a tick.
+  | shown(Picture)
+  | frozen  // The picture waits for the disc.
+  | held    // The scene is over, and its last picture waits for the player.
+  // These take no time.
+  | timed_out
+  | cut
+  | ended
+
+// It holds no absolute time, so two cabinets that are equal have the same future.
+pub type Cabinet { pub readonly buffer: Buffer, pub readonly prompt: Prompt, head: Head }
+
+// A cabinet that has just been switched on.
+pub fn Cabinet.new(disc: Disc) -> Cabinet {
+  first = disc.story.scenes[0]
+  Cabinet {
+    buffer: Buffer(disc.story.machine.buffer_sectors, 0, first.frames.size),
+    prompt: first_prompt(first),
+    head: Head(),
+  }
+}
+
+pub fn Cabinet.scene(self) -> SceneId { @buffer.current.scene }
+
+fn first_prompt(scene: Scene) -> Prompt {
+  match scene.exit {
+    :ending => :ending
+    :then(next) => :settled(next)
+    :choice(_) => :before_cue
+  }
+}
+
+// Takes the choice's button at that position, as pressed during the tick that has just gone by.
+pub fn Cabinet.press(edit self, disc: Disc, button: Size) {
+  require @prompt is :open(_)
+
+  :choice(choice) = disc.story.scenes[@scene()].exit else panic("only a choice opens a prompt")
+  @settle(choice.buttons[button].scene)
+}
+
+fn Cabinet.settle(edit self, next: SceneId) {
+  @prompt = :settled(next)
+  @buffer.keep_only(next)
+}
+
+pub fn Cabinet.step(edit self, disc: Disc) -> Event {
+  scene = disc.story.scenes[@scene()]
+  if @prompt is :open(0) {
+    :choice(choice) = scene.exit else panic("only a choice opens a prompt")
+    @settle(choice.fallback)
+    return :timed_out
+  }
+
+  if @buffer.is_played_out() {
+    if @prompt is :ending { return :ended }
+    if @prompt is :settled(next) {
+      @buffer.cut_to(next, disc.story.scenes[next].frames.size)
+      @prompt = first_prompt(disc.story.scenes[next])
+      return :cut
+    }
+  }
+
+  event = @run_screen(disc, scene)
+  @run_timer(scene, event)
+  @run_head(disc)
+  event
+}
+
+fn Cabinet.run_screen(edit self, disc: Disc, scene: Scene) -> Event {
+  if @buffer.is_played_out() { return :held }
+  if not @buffer.has_next_frame() { return :frozen }
+  if @buffer.played == 0 and not @should_begin(disc, scene) { return :frozen }
+  :shown(@buffer.play(scene.frames[@buffer.played].sectors))
+}
+
+// One clean pause at the cut looks better than a stutter after it. So a scene begins only when the
+// rest of it would arrive in time, or when the buffer is too full for waiting to help.
+fn Cabinet.should_begin(self, disc: Disc, scene: Scene) -> Bool {
+  run = @buffer.current
+  if run.landed() == scene.frames.size { return true }
+  missing = scene.frames[run.landed()]
+  if not run.is_arriving and not @buffer.has_room(missing.sectors) { return true }
+
+  machine = disc.story.machine
+  until_read = if run.is_arriving {
+    @head.busy - missing.sectors
+  } else {
+    @head.beats_until(machine, disc.first_sector(run.scene, run.landed()))
+  }
+
+  until_read + missing.notice <= run.landed() * machine.sectors_per_tick
+}
+
+// The tick that shows the cue is the first of the player's time.
+fn Cabinet.run_timer(edit self, scene: Scene, event: Event) {
+  if event is :shown(picture) and scene.exit is :choice(choice) and picture.index == choice.cue {
+    @prompt = :open(choice.ticks)
+  }
+
+  if @prompt is :open(left) and event is not :frozen { @prompt = :open(left - 1) }
+}
+
+// Each read begins on the beat that the one before it ends.
+fn Cabinet.run_head(edit self, disc: Disc) {
+  machine = disc.story.machine
+  var beats_left: Size = machine.sectors_per_tick
+  while @head.busy < beats_left {
+    beats_left -= @head.busy
+    @head.spin(machine, @head.busy)
+    @buffer.land()
+    wanted = @wanted(disc) else break
+    sectors = disc.story.scenes[wanted.scene].frames[wanted.index].sectors
+    if not @buffer.has_room(sectors) { break }
+
+    if @buffer.has_whole_scene() {
+      @buffer.load_ahead(wanted.scene, sectors)
+    } else {
+      @buffer.load(sectors)
+    }
+
+    @head.begin_read(machine, disc.first_sector(wanted.scene, wanted.index), sectors)
+  }
+
+  @head.spin(machine, beats_left)
+  if @head.busy == 0 { @buffer.land() }
+}
+
+// The frame to read next. The current scene comes first, and then the scene that's sure to follow
+// it, or while that's undecided, the lead-in of each branch.
+fn Cabinet.wanted(self, disc: Disc) -> Picture? {
+  if not @buffer.has_whole_scene() {
+    return Picture { scene: @scene(), index: @buffer.current.frames }
+  }
+
+  have = @buffer.ahead.last()?.frames else 0
+  if @prompt is :settled(next) {
+    if have == disc.story.scenes[next].frames.size { return none }
+    return Picture { scene: next, index: have }
+  }
+
+  tour = disc.tours[@scene()]
+  visited = @buffer.ahead.size
+  if visited > 0 and have < tour[visited - 1].frames {
+    return Picture { scene: tour[visited - 1].scene, index: have }
+  }
+
+  Picture { scene: (try tour.get(visited)).scene, index: 0 }
+}

@@ -1,0 +1,81 @@
+import ./script
+import ./story { Story }
+
+// A tick is 100 ms or 4 beats, a turn is 2 ticks, and the head crosses a track in a tick.
+fn small_story(buffer_sectors: Int, scenes: Str) -> Story {
+  script.parse("""
+    frame_rate 10
+    sector_bytes 1
+    sectors_per_turn 8
+    sectors_per_tick 4
+    settle_ms 0
+    track_us 100000
+    buffer_sectors {buffer_sectors}
+    {scenes.replace(";", "\n")}
+    """)
+}
+
+// What's on screen, with . for a freeze, - for a hold and ! for a timeout. The player presses the
+// first button once the choice has been open for `press_after` ticks.
+fn film(story: Story, press_after: Int? = none) -> Text {
+  disc = Disc(story, story.script_order())
+  var cabinet = Cabinet(disc), seen = List<Text>(), waited = 0
+  loop {
+    seen.push(match cabinet.step(disc) {
+      :shown(picture) => "{story.scenes[picture.scene].name}{picture.index + 1}"
+      :frozen => "."
+      :held => "-"
+      :timed_out => "!"
+      :cut => "/"
+      :ended => return seen.join(" ")
+    })
+
+    if cabinet.prompt is :open(_) {
+      waited += 1
+      if waited == press_after { cabinet.press(disc, 0) }
+    }
+  }
+}
+
+test "a scene that lies next on the spiral follows with no pause" {
+  story = small_story(12, "scene a;frames 1-3 4;then b;scene b;frames 1-2 4")
+  expect film(story) == ". a1 a2 a3 / b1 b2"
+}
+
+test "a scene waits at its start so as not to stutter" {
+  // The last frame is in by beat 18, so it can be shown on tick 5.
+  expect film(small_story(20, "scene a;frames 1-3 1 1 16")) == ". . . a1 a2 a3"
+}
+
+// The buffer holds one frame, so each read misses its sector or just catches it, and takes a turn.
+const starved = "scene a;frames 1-4 8;choice at 2 for 200 ms;on x b;then c;"
+  + "scene b;frames 1 1;scene c;frames 1 1"
+
+test "the timer stops while the picture waits for the disc" {
+  story = small_story(8, starved)
+  expect film(story) == ". . a1 . a2 . a3 ! . a4 / c1"
+
+  // The player has 2 ticks, and this press comes in the third.
+  expect film(story, 3) == ". . a1 . a2 . a3 . a4 / b1"
+  expect film(story, 4) == film(story)
+}
+
+test "a choice that outlasts its scene holds the last picture" {
+  story = small_story(
+    12,
+    "scene a;frames 1-2 1;choice at 2 for 400 ms;on x b;then c;"
+      + "scene b;frames 1 1;scene c;frames 1 1",
+  )
+
+  expect film(story) == ". a1 a2 - - - ! / c1"
+  expect film(story, 2) == ". a1 a2 - / b1"
+}
+
+test "reading ahead hides a seek, if the buffer has room for it" {
+  // The head needs 4 ticks to cross b.
+  scenes = "scene a;frames 1-24 1;choice at 24 for 100 ms;on x b;then c;"
+    + "scene b;frames 1-32 1;scene c;frames 1-2 1"
+  expect film(small_story(48, scenes)).ends_with("a24 ! / c1 c2")
+  expect film(small_story(48, scenes), 1).contains("a24 / b1 b2 b3 b4 b5 b6 b7 b8 b9 b10 b11 b12")
+  expect film(small_story(2, scenes)).contains("a24 ! / . . . . ")
+}
