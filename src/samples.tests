@@ -1,0 +1,49 @@
+// Stories for the other tests.
+import random
+import ./script
+import ./story { Story }
+
+// A small story on a small machine, so that full buffers, freezes and loops are all common.
+pub fn random_story(seed: Int, max_scenes: Int = 5) -> Story {
+  var rng = random.new(seed)
+  largest = pick(edit rng, 1, 7)
+  var text = """
+    frame_rate 10
+    sector_bytes 1
+    sectors_per_turn {pick(edit rng, 1, 9)}
+    sectors_per_tick {pick(edit rng, 1, 6)}
+    settle_ms {pick(edit rng, 0, 200)}
+    track_us {pick(edit rng, 0, 60_000)}
+    buffer_sectors {largest + pick(edit rng, 0, 30)}
+
+    """
+
+  count = pick(edit rng, 1, max_scenes)
+  for id in 0..count {
+    length = pick(edit rng, 1, 20)
+    sizes = List.filled_by(length, _ => "{pick(edit rng, 1, largest)}")
+    text.add("scene s{id}\nframes 1-{length} {sizes.join(" ")}\n")
+
+    // Each scene leads to the next, among others, so that all of them can be reached.
+    var targets = List.filled_by(rng.below(4), _ => rng.below(count))
+    if id + 1 < count { targets.push(id + 1) }
+    rng.shuffle(edit targets)
+    fallback = targets.pop() else continue
+    if not targets.is_empty() {
+      text.add("choice at {pick(edit rng, 1, length)} for {pick(edit rng, 1, 900)} ms\n")
+    }
+
+    for button, target in targets { text.add("on b{button} s{target}\n") }
+    text.add("then s{fallback}\n")
+  }
+
+  script.parse(text)
+}
+
+pub fn random_order(story: Story, seed: Int) -> List<Size> {
+  var order = story.script_order(), rng = random.new(seed)
+  rng.shuffle(edit order)
+  order
+}
+
+fn pick(edit rng: random.Rng, low: Int, high: Int) -> Int { low + rng.below(high - low + 1) }
