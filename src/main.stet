@@ -2,16 +2,17 @@
 import cli
 import io
 import system
-import ./layout { Layout }
+import ./disc { Disc }
 import ./report
 import ./script
 import ./story { Story }
+import ./survey
 
 // Lays out a branching cartoon on a spinning disc, and finds the pause at every branch.
 data Options { command: Command }
 
 type Command =
-  | plan(story: cli.FileOrDash)  // print the disc's layout
+  | plan(story: cli.FileOrDash)  // print the disc's layout, and the pause at every branch
 
 Options is cli.Cli { command as "COMMAND" }
 
@@ -23,7 +24,8 @@ fn run(options: Options) -> Text {
   match options.command {
     :plan(file) => {
       story = read_story(file)
-      report.layout_table(story, Layout(story.scene_sectors(), story.script_order()))
+      disc = Disc(story, story.script_order())
+      report.plan(disc, survey.run(disc))
     }
   }
 }

@@ -26,14 +26,21 @@ fn with_tool(scene: fn()) {
   scenarios.run(main, autostart: false, files: [("fork", fork)], scene)
 }
 
-test "plan prints the layout" with scenarios {
+test "plan prints the layout and the pauses" with scenarios {
   with_tool(() => {
     expect run_command("plan fork") == CommandResult {
       stdout: """
-        scene   frames  sectors  tracks
-        gate       1-8     0-15     0-1
-        hall   101-140    16-95    2-11
-        moat       1-4   96-103      12
+        scene   frames  sectors  tracks  stall ms
+        gate       1-8     0-15     0-1         0
+        hall   101-140    16-95    2-11         0
+        moat       1-4   96-103      12         0
+
+        from  on         to    pause ms
+        gate  left       hall    0-1600
+        gate  (timeout)  moat       800
+
+        The first picture takes 100 ms.
+        The longest pauses and stalls add up to 2400 ms.
 
         """,
     }

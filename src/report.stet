@@ -1,23 +1,65 @@
 // The tables that `plan` prints.
 import unicode
-import ./layout { Layout }
-import ./story { Story }
+import ./disc { Disc }
+import ./story { Scene, SceneId }
+import ./survey { Survey, Branch }
 
-pub fn layout_table(story: Story, layout: Layout) -> Text {
-  var rows: List<List<Text>> = [["scene", "frames", "sectors", "tracks"]]
-  for id in layout.order {
+pub fn plan(disc: Disc, survey: Survey) -> Text {
+  machine = disc.story.machine
+  """
+    {layout_table(disc, survey)}
+    {branch_table(disc, survey)}
+    The first picture takes {machine.ms_of(survey.start_up)} ms.
+    The longest pauses and stalls add up to {machine.ms_of(survey.total())} ms.
+
+    """
+}
+
+fn layout_table(disc: Disc, survey: Survey) -> Text {
+  story = disc.story
+  var rows: List<List<Text>> = [["scene", "frames", "sectors", "tracks", "stall ms"]]
+  for id in disc.layout.order {
     scene = story.scenes[id]
-    first = layout.starts[id]
+    first = disc.layout.starts[id]
     last = first + scene.sectors() - 1
     rows.push([
       scene.name,
       span(scene.first_number, scene.first_number + scene.frames.size - 1),
       span(first, last),
       span(story.machine.track_of(first), story.machine.track_of(last)),
+      "{story.machine.ms_of(survey.stalls[id])}",
     ])
   }
 
-  unicode.format_table(rows, [:left, :right, :right, :right])
+  unicode.format_table(rows, [:left, :right, :right, :right, :right])
+}
+
+fn branch_table(disc: Disc, survey: Survey) -> Text {
+  story = disc.story
+  var rows: List<List<Text>> = [["from", "on", "to", "pause ms"]]
+  for from, scene in story.scenes {
+    for (label, to) in ways_out(scene) {
+      pause = survey.pauses.get(Branch { from, to }) else panic("a survey takes every branch")
+      rows.push([
+        scene.name,
+        label,
+        story.scenes[to].name,
+        span(story.machine.ms_of(pause.shortest), story.machine.ms_of(pause.longest)),
+      ])
+    }
+  }
+
+  unicode.format_table(rows, [:left, :left, :left, :right])
+}
+
+fn ways_out(scene: Scene) -> List<(Text, SceneId)> {
+  match scene.exit {
+    :ending => []
+    :then(next) => [("(end)", next)]
+    :choice(choice) => {
+      choice.buttons.map(button => (button.name, button.scene)) + [("(timeout)", choice.fallback)]
+    }
+  }
 }
 
 fn span(first: Int, last: Int) -> Text {

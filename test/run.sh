@@ -13,7 +13,7 @@ scene hall
 END
 
 "$PROGRAM" plan story > out
-grep -Eq '^hall +1-50 +600-899 +18-28$' out
+grep -Eq '^hall +1-50 +600-899 +18-28 +0$' out
 
 code=0
 "$PROGRAM" plan missing 2> err || code=$?

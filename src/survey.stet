@@ -1,0 +1,98 @@
+// Finds every freeze that any player could meet, by running the cabinet down every route with
+// every button pressed at every moment.
+//
+// That ends even if the story loops, since a cabinet has only so many states. Routes also run
+// together quickly, as a full buffer forgets how it was filled.
+import ./cabinet { Cabinet }
+import ./disc { Disc }
+import ./story { SceneId }
+
+// How often, in frames, a run looks for an earlier one that it has joined.
+const checkpoint_gap = 16
+
+pub data Branch { from: SceneId, to: SceneId }
+
+// The ticks for which the picture is frozen between a scene's end and the next one's first frame.
+pub data Pause { shortest: Size, longest: Size }
+
+pub data Survey {
+  start_up: Size,  // the ticks before the first picture
+  pauses: Map<Branch, Pause>,
+  stalls: List<Size>,  // for each scene, the most ticks that it's frozen once it has begun
+}
+
+// The total of the longest freezes, in ticks. This is what a layout is judged by.
+pub fn Survey.total(self) -> Size { @pauses.values().sum(pause => pause.longest) + @stalls.sum() }
+
+pub fn run(disc: Disc) -> Survey {
+  var cabinet = Cabinet(disc)
+  start_up = begin_scene(edit cabinet, disc)
+  stalls = List.filled(disc.story.scenes.size, Size(0))
+  var search = Search { found: Survey { start_up, pauses: Map(), stalls }, waiting: [cabinet] }
+  while search.waiting.pop() is some(next) { search.play_scene(disc, next, 0) }
+  search.found
+}
+
+// Runs until the scene's first frame has been shown, and returns the ticks that it waited.
+fn begin_scene(edit cabinet: Cabinet, disc: Disc) -> Size {
+  var ticks: Size = 0
+  while cabinet.step(disc) is :frozen { ticks += 1 }
+  ticks
+}
+
+type Search {
+  found: Survey,
+  waiting: List<Cabinet>,               // each has just shown the first frame of a scene
+  visited: Map<Cabinet, Size> = Map(),  // the most that a run had stalled when it got there
+}
+
+// Plays on to the next scene without pressing, and also tries each press on the way.
+fn Search.play_scene(edit self, disc: Disc, take start: Cabinet, stalled_before: Size) {
+  var cabinet = start, stalled = stalled_before
+  from = cabinet.scene()
+  loop {
+    undecided = if cabinet.prompt is :open(_) { some(copy cabinet) } else { none }
+    event = cabinet.step(disc)
+
+    // A press only changes what's read ahead, so until that begins, a later one does the same.
+    can_put_off = cabinet.prompt is :open(_) and not cabinet.buffer.has_whole_scene()
+    if not can_put_off and undecided is some(before) { @try_buttons(disc, before, stalled) }
+
+    match event {
+      :shown(picture) => {
+        if picture.index % checkpoint_gap == 0 and not @visit(cabinet, stalled) { return }
+      }
+      :frozen => {
+        stalled += 1
+        @found.stalls[from] = max(@found.stalls[from], stalled)
+      }
+      :held | :timed_out => {}
+      :cut => break
+      :ended => return
+    }
+  }
+
+  ticks = begin_scene(edit cabinet, disc)
+  branch = Branch { from, to: cabinet.scene() }
+  edit pause = @found.pauses.get_or_insert(branch, Pause { shortest: ticks, longest: ticks })
+  pause = Pause { shortest: min(pause.shortest, ticks), longest: max(pause.longest, ticks) }
+  if @visit(cabinet, 0) { @waiting.push(cabinet) }
+}
+
+// A pressed cabinet has no more to decide in this scene, so this recurses only one level.
+fn Search.try_buttons(edit self, disc: Disc, undecided: Cabinet, stalled: Size) {
+  :choice(choice) =
+    disc.story.scenes[undecided.scene()].exit else panic("only a choice opens a prompt")
+  for button in 0..choice.buttons.size {
+    var pressed = copy undecided
+    pressed.press(disc, button)
+    @play_scene(disc, pressed, stalled)
+  }
+}
+
+// Returns false if going on from here would find nothing new.
+fn Search.visit(edit self, cabinet: Cabinet, stalled: Size) -> Bool {
+  if @visited.get(cabinet) is some(most) and most >= stalled { return false }
+  @visited[cabinet] = stalled
+  true
+}
