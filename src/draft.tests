@@ -1,0 +1,49 @@
+import ./samples
+import ./script
+
+test "a chain of scenes is put in the order that it plays" {
+  story = script.parse("""
+    scene one
+      frames 1-10 9000
+      then two
+    scene four
+      frames 1-10 9000
+    scene three
+      frames 1-10 9000
+      then four
+    scene two
+      frames 1-10 9000
+      then three
+    """)
+
+  expect tighten(story, story.script_order()) == [0, 3, 2, 1]
+}
+
+fn total_strain(story: Story, order: [SceneId]) -> Int {
+  starts = Layout(story.scene_sectors(), order).starts
+  var total = 0
+  for from, scene in story.scenes {
+    for to in scene.branches() {
+      total += (starts[to] - starts[from] - scene.sectors()).pow(2)
+    }
+  }
+
+  total
+}
+
+test "tightening ends where moving any one scene wouldn't help" (seed: u32) {
+  story = samples.random_story(seed, 7)
+  before = samples.random_order(story, seed)
+  after = tighten(story, before)
+  expect after.sorted() == story.script_order()
+  expect total_strain(story, after) <= total_strain(story, before)
+
+  for from in 0..after.size {
+    for to in 0..after.size {
+      var moved = copy after
+      scene = moved.remove(from)
+      moved.insert(to, scene)
+      expect total_strain(story, moved) >= total_strain(story, after)
+    }
+  }
+}
