@@ -2,19 +2,22 @@
 import cli
 import io
 import system
+import ./arrange
 import ./disc { Disc }
 import ./report
 import ./script
 import ./story { Story }
-import ./survey
 
 // Lays out a branching cartoon on a spinning disc, and finds the pause at every branch.
-data Options { command: Command }
+data Options {
+  keep_order: Bool,  // leave the scenes in the story's order
+  command: Command,
+}
 
 type Command =
   | plan(story: cli.FileOrDash)  // print the disc's layout, and the pause at every branch
 
-Options is cli.Cli { command as "COMMAND" }
+Options is cli.Cli { keep_order as "--keep-order", command as "COMMAND" }
 
 fn read_story(file: cli.FileOrDash) -> Story {
   script.parse(io.reader_or_stdin(file.path()).read_all())
@@ -24,8 +27,8 @@ fn run(options: Options) -> Text {
   match options.command {
     :plan(file) => {
       story = read_story(file)
-      disc = Disc(story, story.script_order())
-      report.plan(disc, survey.run(disc))
+      outcome = if options.keep_order { arrange.keep_order(story) } else { arrange.search(story) }
+      report.plan(Disc(story, outcome.best.order), outcome.best.survey, outcome.scripted.survey)
     }
   }
 }

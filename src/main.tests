@@ -28,7 +28,7 @@ fn with_tool(scene: fn()) {
 
 test "plan prints the layout and the pauses" with scenarios {
   with_tool(() => {
-    expect run_command("plan fork") == CommandResult {
+    expect run_command("plan --keep-order fork") == CommandResult {
       stdout: """
         scene   frames  sectors  tracks  stall ms
         gate       1-8     0-15     0-1         0
@@ -41,11 +41,32 @@ test "plan prints the layout and the pauses" with scenarios {
 
         The first picture takes 100 ms.
         The longest pauses and stalls add up to 2400 ms.
+        In the story's own order, they add up to 2400 ms.
 
         """,
     }
+  })
+}
 
-    expect run_command("plan -", input: fork) == run_command("plan fork")
+test "plan moves the short branch in front of the long one" with scenarios {
+  with_tool(() => {
+    expect run_command("plan -", input: fork) == CommandResult {
+      stdout: """
+        scene   frames  sectors  tracks  stall ms
+        gate       1-8     0-15     0-1         0
+        moat       1-4    16-23       2         0
+        hall   101-140   24-103    3-12         0
+
+        from  on         to    pause ms
+        gate  left       hall         0
+        gate  (timeout)  moat         0
+
+        The first picture takes 100 ms.
+        The longest pauses and stalls add up to 0 ms.
+        In the story's own order, they add up to 2400 ms.
+
+        """,
+    }
   })
 }
 

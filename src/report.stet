@@ -4,13 +4,15 @@ import ./disc { Disc }
 import ./story { Scene, SceneId }
 import ./survey { Survey, Branch }
 
-pub fn plan(disc: Disc, survey: Survey) -> Text {
+// `scripted` is the survey of the scenes in the story's own order.
+pub fn plan(disc: Disc, survey: Survey, scripted: Survey) -> Text {
   machine = disc.story.machine
   """
     {layout_table(disc, survey)}
     {branch_table(disc, survey)}
     The first picture takes {machine.ms_of(survey.start_up)} ms.
     The longest pauses and stalls add up to {machine.ms_of(survey.total())} ms.
+    In the story's own order, they add up to {machine.ms_of(scripted.total())} ms.
 
     """
 }

@@ -19,6 +19,7 @@ pub data Survey {
   start_up: Size,  // the ticks before the first picture
   pauses: Map<Branch, Pause>,
   stalls: List<Size>,  // for each scene, the most ticks that it's frozen once it has begun
+  steps: Size = 0,     // roughly how much work it took to find out
 }
 
 // The total of the longest freezes, in ticks. This is what a layout is judged by.
@@ -53,6 +54,7 @@ fn Search.play_scene(edit self, disc: Disc, take start: Cabinet, stalled_before:
   loop {
     undecided = if cabinet.prompt is :open(_) { some(copy cabinet) } else { none }
     event = cabinet.step(disc)
+    @found.steps += 1
 
     // A press only changes what's read ahead, so until that begins, a later one does the same.
     can_put_off = cabinet.prompt is :open(_) and not cabinet.buffer.has_whole_scene()
@@ -73,6 +75,7 @@ fn Search.play_scene(edit self, disc: Disc, take start: Cabinet, stalled_before:
   }
 
   ticks = begin_scene(edit cabinet, disc)
+  @found.steps += ticks + 1
   branch = Branch { from, to: cabinet.scene() }
   edit pause = @found.pauses.get_or_insert(branch, Pause { shortest: ticks, longest: ticks })
   pause = Pause { shortest: min(pause.shortest, ticks), longest: max(pause.longest, ticks) }

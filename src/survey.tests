@@ -51,6 +51,6 @@ test "the survey finds just the freezes that trying everything does" (seed: u32)
   story = samples.random_story(seed)
   disc = Disc(story, samples.random_order(story, seed))
   survey = run(disc)
-  expect survey == plain_survey(disc)
+  expect Survey { ..survey, steps: 0 } == plain_survey(disc)
   expect survey.pauses.size == story.scenes.sum(scene => scene.branches().size)
 }

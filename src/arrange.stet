@@ -1,0 +1,90 @@
+// Chooses the order of the scenes. Drafts and small moves only propose orders, and the survey
+// judges each one. The same story always gets the same answer.
+import parallel
+import random
+import ./disc { Disc }
+import ./draft
+import ./story { Story, SceneId }
+import ./survey { Survey, Branch }
+
+// The search stops after about this many of the cabinet's steps, which is a second or two.
+const default_effort = 100_000_000
+const max_rounds = 400
+const moves_per_round = 8
+
+pub data Trial { order: List<SceneId>, survey: Survey }
+
+pub data Outcome { scripted: Trial, best: Trial }
+
+fn try_order(story: Story, order: [SceneId]) -> Trial {
+  Trial { order, survey: survey.run(Disc(story, order)) }
+}
+
+pub fn keep_order(story: Story) -> Outcome {
+  scripted = try_order(story, story.script_order())
+  Outcome { scripted, best: scripted }
+}
+
+pub fn search(story: Story, effort: Int = default_effort) -> Outcome {
+  // Arranging never makes things worse than the designer's own order.
+  claim result.best.survey.total() <= result.scripted.survey.total()
+
+  orders = [
+    story.script_order(),
+    draft.tighten(story, story.script_order()),
+    draft.tighten(story, story.breadth_first()),
+  ]
+
+  trials = parallel.map(orders, order => try_order(story, order))
+  scripted = trials[0]
+  refined = refine(story, least_frozen(trials), effort)
+  Outcome {
+    scripted,
+    best: if refined.survey.total() < scripted.survey.total() { refined } else { scripted },
+  }
+}
+
+fn least_frozen(trials: [Trial]) -> Trial {
+  trials.min_by(trial => trial.survey.total()) else panic("there's always a trial")
+}
+
+// Tries a few moves at a time, and takes the best unless it's worse. Taking one that's only as good
+// lets it cross the many plateaus that come from counting whole ticks.
+fn refine(story: Story, take start: Trial, effort: Int) -> Trial {
+  var best = start, rng = random.new(0), spent = 0
+  for _ in 0..max_rounds {
+    if best.survey.total() == 0 or spent + moves_per_round * best.survey.steps > effort { break }
+    sore = sore_branches(best.survey)
+    orders = List.filled_by(moves_per_round, _ => propose(best.order, sore, edit rng))
+    trials = parallel.map(orders, order => try_order(story, order))
+    spent += trials.sum(trial => trial.survey.steps)
+    winner = least_frozen(trials)
+    if winner.survey.total() <= best.survey.total() { best = winner }
+  }
+
+  best
+}
+
+// The branches that pause, or that lead to a scene that stalls.
+fn sore_branches(survey: Survey) -> List<Branch> {
+  survey.pauses.filter_map((branch, pause) => {
+    if pause.longest > 0 or survey.stalls[branch.to] > 0 { branch } else { none }
+  })
+}
+
+// Half of the moves bring the two ends of a sore branch closer, and the rest are blind.
+fn propose(order: [SceneId], sore: [Branch], edit rng: random.Rng) -> List<SceneId> {
+  var from = rng.below(order.size), to = rng.below(order.size)
+  if rng.below(2) == 0 and rng.choice(sore) is some(branch) {
+    ends = [branch.from, branch.to].map(scene => order.find(scene) else panic("it's on the disc"))
+    mover = rng.below(2)
+    from = ends[mover]
+    to = (ends[1 - mover] + rng.below(5) - 2).clamp(0, order.size - 1)
+  }
+
+  // Neighbors often belong together, so up to three scenes move as one.
+  end = min(from + 1 + rng.below(3), order.size)
+  rest = order[..from] + order[end..]
+  at = min(to, rest.size)
+  rest[..at] + order[from..end] + rest[at..]
+}

@@ -1,0 +1,37 @@
+import ./samples
+import ./script
+
+const teapot: [u8] = embed "../examples/teapot.story"
+
+test "the example's seeks are all hidden" {
+  set_time_limit(120s)
+  outcome = search(script.parse(teapot))
+  expect outcome.scripted.survey.total() > 100 and outcome.best.survey.total() == 0
+}
+
+test "the answer is an order of the scenes, with its own survey, and no worse" (seed: u32) {
+  story = samples.random_story(seed)
+  outcome = search(story, effort: 20_000)
+  expect outcome.best.order.sorted() == story.script_order()
+  expect outcome.best.survey == survey.run(Disc(story, outcome.best.order))
+  expect outcome.scripted == keep_order(story).best
+  expect outcome.best.survey.total() < outcome.scripted.survey.total()
+    or outcome.best.order == story.script_order()
+}
+
+fn all_orders(scenes: [SceneId]) -> List<List<SceneId>> {
+  if scenes.is_empty() { return [[]] }
+  scenes.flat_map(first => {
+    all_orders(scenes.filter(scene => scene != first)).map(rest => [first] + rest)
+  })
+}
+
+// The search promises no such thing, but it would be a poor one if it missed these.
+test "for some tiny stories, it finds the best of all the orders" {
+  set_time_limit(120s)
+  for seed in 0..12 {
+    story = samples.random_story(seed, 4)
+    least = least_frozen(all_orders(story.script_order()).map(order => try_order(story, order)))
+    expect search(story, effort: 300_000).best.survey.total() == least.survey.total()
+  }
+}
