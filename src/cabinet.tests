@@ -1,19 +1,5 @@
-import ./script
+import ./samples { small_story }
 import ./story { Story }
-
-// A tick is 100 ms or 4 beats, a turn is 2 ticks, and the head crosses a track in a tick.
-fn small_story(buffer_sectors: Int, scenes: Str) -> Story {
-  script.parse("""
-    frame_rate 10
-    sector_bytes 1
-    sectors_per_turn 8
-    sectors_per_tick 4
-    settle_ms 0
-    track_us 100000
-    buffer_sectors {buffer_sectors}
-    {scenes.replace(";", "\n")}
-    """)
-}
 
 // What's on screen, with . for a freeze, - for a hold and ! for a timeout. The player presses the
 // first button once the choice has been open for `press_after` ticks.

@@ -4,6 +4,7 @@ import io
 import system
 import ./arrange
 import ./disc { Disc }
+import ./replay
 import ./report
 import ./script
 import ./story { Story }
@@ -16,6 +17,7 @@ data Options {
 
 type Command =
   | plan(story: cli.FileOrDash)  // print the disc's layout, and the pause at every branch
+  | play(story: cli.FileOrDash, moves: List<Text>)  // play one game; a move is BUTTON@MS or wait
 
 Options is cli.Cli { keep_order as "--keep-order", command as "COMMAND" }
 
@@ -30,6 +32,17 @@ fn run(options: Options) -> Text {
       outcome = if options.keep_order { arrange.keep_order(story) } else { arrange.search(story) }
       report.plan(Disc(story, outcome.best.order), outcome.best.survey, outcome.scripted.survey)
     }
+    :play(file, words) => {
+      moves = words.map(word => replay.parse_move(word))
+      story = read_story(file)
+      order = if options.keep_order {
+        story.script_order()
+      } else {
+        arrange.search(story).best.order
+      }
+
+      replay.play(Disc(story, order), moves)
+    }
   }
 }
 
@@ -42,6 +55,7 @@ fn main() -> u8 {
   output = run(options) catch failure {
     return match failure {
       script.Mistake(mistake) => complain(1, "line {mistake.line}: {mistake.message}")
+      replay.BadMove(bad) => complain(2, bad.message)
       io.Error(e) => complain(2, "{e}")
     }
   }

@@ -70,6 +70,26 @@ test "plan moves the short branch in front of the long one" with scenarios {
   })
 }
 
+test "play meets the pause that plan reports, on the same layout" with scenarios {
+  with_tool(() => {
+    expect run_command("play fork wait --keep-order").stdout.contains("pause of 800 ms")
+    expect run_command("play fork wait") == CommandResult {
+      stdout: """
+          ms  event
+           0  pause of 100 ms
+         100  gate 1-4
+         500  the choice opens
+         500  gate 5-7
+         800  the time runs out
+         800  gate 8
+         900  moat 1-4
+        1300  the end
+
+        """,
+    }
+  })
+}
+
 test "each way of failing has its message and exit code" with scenarios {
   with_tool(() => {
     expect run_command("plan -", input: "\nscene a") == CommandResult {
@@ -79,6 +99,16 @@ test "each way of failing has its message and exit code" with scenarios {
 
     expect run_command("plan x")
       == CommandResult { exit_code: 2, stderr: "cabinet: \"x\": no such file or folder\n" }
+    expect run_command("play fork left") == CommandResult {
+      exit_code: 2,
+      stderr: "cabinet: 'left' isn't a move: write BUTTON@MS or wait\n",
+    }
+
+    expect run_command("play fork up@5") == CommandResult {
+      exit_code: 2,
+      stderr: "cabinet: 'up' isn't one of that choice's buttons: left\n",
+    }
+
     expect run_command("").exit_code == 2
   })
 }

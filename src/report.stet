@@ -64,6 +64,6 @@ fn ways_out(scene: Scene) -> List<(Text, SceneId)> {
   }
 }
 
-fn span(first: Int, last: Int) -> Text {
+pub fn span(first: Int, last: Int) -> Text {
   if first == last { "{first}" } else { "{first}-{last}" }
 }

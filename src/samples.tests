@@ -3,6 +3,21 @@ import random
 import ./script
 import ./story { Story }
 
+// A tick is 100 ms or 4 beats, a turn is 2 ticks, and the head crosses a track in a tick.
+// The scenes' lines are separated by semicolons.
+pub fn small_story(buffer_sectors: Int, scenes: Str) -> Story {
+  script.parse("""
+    frame_rate 10
+    sector_bytes 1
+    sectors_per_turn 8
+    sectors_per_tick 4
+    settle_ms 0
+    track_us 100000
+    buffer_sectors {buffer_sectors}
+    {scenes.replace(";", "\n")}
+    """)
+}
+
 // A small story on a small machine, so that full buffers, freezes and loops are all common.
 pub fn random_story(seed: Int, max_scenes: Int = 5) -> Story {
   var rng = random.new(seed)
