@@ -48,6 +48,11 @@ fn first_prompt(scene: Scene) -> Prompt {
 pub fn Cabinet.press(edit self, disc: Disc, button: Size) {
   require @prompt is :open(_)
 
+  // The story goes where that button leads, and the current scene loses nothing.
+  claim disc.story.scenes[@scene()].exit is :choice(offered)
+    and @prompt == :settled(offered.buttons[button].scene)
+  claim @buffer.current == old @buffer.current and @buffer.played == old @buffer.played
+
   :choice(choice) = disc.story.scenes[@scene()].exit else panic("only a choice opens a prompt")
   @settle(choice.buttons[button].scene)
 }
@@ -58,6 +63,17 @@ fn Cabinet.settle(edit self, next: SceneId) {
 }
 
 pub fn Cabinet.step(edit self, disc: Disc) -> Event {
+  claim plays_in_order(disc, old self, result, self)
+  claim keeps_time(disc.story.scenes[(old self).scene()], old self, result, self)
+
+  // No frame of the current scene is dropped before it has been shown.
+  claim result is :cut or @buffer.current.landed() >= (old @buffer).current.landed()
+
+  // While the scene waits for a frame that isn't here, the player loses no time.
+  claim if old @prompt is :open(left) and left > 0 {
+    (old @buffer).has_next_frame() or (old @buffer).is_played_out() or @prompt == old @prompt
+  }
+
   scene = disc.story.scenes[@scene()]
   if @prompt is :open(0) {
     :choice(choice) = scene.exit else panic("only a choice opens a prompt")
@@ -78,6 +94,55 @@ pub fn Cabinet.step(edit self, disc: Disc) -> Event {
   @run_timer(scene, event)
   @run_head(disc)
   event
+}
+
+// Each picture is the next of the current scene, and has arrived. The scene changes only after its
+// last frame, and only to the one that was settled on.
+spec fn plays_in_order(disc: Disc, before: Cabinet, event: Event, after: Cabinet) -> Bool {
+  was = before.buffer
+  now = after.buffer
+  stays = now.current.scene == was.current.scene and now.length == was.length
+  match event {
+    :shown(picture) => {
+      picture.scene == was.current.scene
+        and picture.index == was.played
+        and picture.index < was.current.frames - Int(was.current.is_arriving)
+        and stays
+        and now.played == was.played + 1
+    }
+    :cut => {
+      was.played == was.length
+        and before.prompt == :settled(now.current.scene)
+        and now.played == 0
+        and now.length == disc.story.scenes[now.current.scene].frames.size
+        and match disc.story.scenes[now.current.scene].exit {
+          :ending => after.prompt == :ending
+          :then(next) => after.prompt == :settled(next)
+          :choice(_) => after.prompt == :before_cue
+        }
+    }
+    :held | :ended => was.played == was.length and stays and now.played == was.played
+    :frozen | :timed_out => stays and now.played == was.played
+  }
+}
+
+// The timer starts full at the cue, and loses a tick only when the picture isn't waiting for the
+// disc. The story takes the fallback only when it's empty.
+spec fn keeps_time(scene: Scene, before: Cabinet, event: Event, after: Cabinet) -> Bool {
+  if event is :shown(picture) and scene.exit is :choice(choice) and picture.index == choice.cue {
+    return after.prompt is :open(left) and left == choice.ticks - 1
+  }
+
+  :open(had) = before.prompt
+    else return event is not :timed_out and (event is :cut or after.prompt == before.prompt)
+
+  match event {
+    :frozen => after.prompt == before.prompt
+    :shown(_) | :held => after.prompt is :open(left) and left == had - 1
+    :timed_out =>
+      had == 0 and scene.exit is :choice(choice) and after.prompt == :settled(choice.fallback)
+    :cut | :ended => false
+  }
 }
 
 fn Cabinet.run_screen(edit self, disc: Disc, scene: Scene) -> Event {
