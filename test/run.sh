@@ -1,19 +1,20 @@
 #!/bin/sh
-# Runs the built program on a small story.
+# Runs the built program on the example story, as README.md does.
 set -e
 
-cat > story <<'END'
-scene gate
-  frames 1-100 12000
-  choice at 80 for 500 ms
-  on left hall
-  then gate
-scene hall
-  frames 1-50 12000
-END
+story=$(dirname "$0")/../examples/teapot.story
 
-"$PROGRAM" plan story > out
-grep -Eq '^hall +1-50 +600-899 +18-28 +0$' out
+"$PROGRAM" plan "$story" --keep-order > out
+grep -Eq '^great_hall +1-300 +1620-3944 +50-123 +0$' out
+grep -Eq '^drawbridge +jump +great_hall +84-917$' out
+
+"$PROGRAM" plan "$story" > out
+grep -q 'stalls add up to 0 ms' out
+
+# On the arranged disc, the only pause in a game is for its first picture.
+"$PROGRAM" play "$story" jump@400 left@700 wait left@100 jump@700 left@2000 duck@300 > out
+test "$(grep -Ec 'pause|stall' out)" = 1
+grep -q 'teapot 1-360' out
 
 code=0
 "$PROGRAM" plan missing 2> err || code=$?

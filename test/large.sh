@@ -1,0 +1,36 @@
+#!/bin/sh
+# Plans a story of 2,000 scenes and 210,000 frames, whose mishaps are all written at the end.
+set -e
+
+awk 'BEGIN {
+  rooms = 1000
+  for (i = 0; i < rooms; i++) {
+    frames = 60 + i * 37 % 180
+    print "scene room" i
+    print "frames 1-" frames, 16000 + i * 911 % 14000, 9000, 9000
+    print "choice at", frames - 23, "for 1000 ms"
+    if (i + 1 < rooms) print "on left room" i + 1
+    if (i + 4 < rooms) print "on right room" i + 4
+    print "on sword mishap" i
+    print "then mishap" i
+  }
+  for (i = 0; i < rooms; i++) print "scene mishap" i "\nframes 1-60 10000\nthen room" i
+}' > story
+
+"$PROGRAM" plan story > plan
+
+# The layout has every scene, each beginning where the one before it ends.
+awk 'NR == 1 { next }
+  NF == 0 { exit }
+  { split($3, sectors, "-"); if (sectors[1] != next_sector + 0 || seen[$1]++) bad = 1 }
+  { next_sector = sectors[2] + 1; count++ }
+  END { exit bad || count != 2000 }' plan
+
+grep -q '^The longest pauses and stalls add up to 0 ms' plan
+grep -q "^In the story's own order, they add up to [1-9]" plan
+
+# The search runs on several cores, but its answer mustn't depend on how they're scheduled.
+(echo 'buffer_sectors 64'; cat story) > cramped
+"$PROGRAM" plan cramped > first
+"$PROGRAM" plan cramped > second
+cmp first second
