@@ -61,6 +61,7 @@ pub fn Buffer.load_ahead(edit self, scene: SceneId, sectors: Size) {
 
   // The current scene keeps every frame that it had.
   claim @current == old @current and @played == old @played
+  claim @used == old @used + sectors and @ahead.last()?.scene == scene
 
   if @ahead.last()?.scene != scene { @ahead.push(Run { scene }) }
   @ahead[@ahead.size - 1].add(sectors)

@@ -66,6 +66,9 @@ pub fn Cabinet.step(edit self, disc: Disc) -> Event {
   claim plays_in_order(disc, old self, result, self)
   claim keeps_time(disc.story.scenes[(old self).scene()], old self, result, self)
 
+  // Once a scene has begun, the picture freezes only for a frame that hasn't arrived.
+  claim if result is :frozen { @buffer.played == 0 or not (old @buffer).has_next_frame() }
+
   // No frame of the current scene is dropped before it has been shown.
   claim result is :cut or @buffer.current.landed() >= (old @buffer).current.landed()
 
