@@ -70,6 +70,29 @@ test "plan moves the short branch in front of the long one" with scenarios {
   })
 }
 
+test "plan reports a stall, and a branch that has no choice" with scenarios {
+  // The buffer holds one frame, which takes two ticks to read.
+  story = "frame_rate 10\nsectors_per_turn 8\nsectors_per_tick 4\nbuffer_sectors 8\n"
+    + "scene a\nframes 1-3 16384\nthen b\nscene b\nframes 1 16384"
+  with_tool(() => {
+    expect run_command("plan -", input: story) == CommandResult {
+      stdout: """
+        scene  frames  sectors  tracks  stall ms
+        a         1-3     0-23     0-2       200
+        b           1    24-31       3         0
+
+        from  on        to  pause ms
+        a     (always)  b        100
+
+        The first picture takes 200 ms.
+        The longest pauses and stalls add up to 300 ms.
+        In the story's own order, they add up to 300 ms.
+
+        """,
+    }
+  })
+}
+
 test "play meets the pause that plan reports, on the same layout" with scenarios {
   with_tool(() => {
     expect run_command("play fork wait --keep-order").stdout.contains("pause of 800 ms")

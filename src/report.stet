@@ -57,7 +57,7 @@ fn branch_table(disc: Disc, survey: Survey) -> Text {
 fn ways_out(scene: Scene) -> List<(Text, SceneId)> {
   match scene.exit {
     :ending => []
-    :then(next) => [("(end)", next)]
+    :then(next) => [("(always)", next)]
     :choice(choice) => {
       choice.buttons.map(button => (button.name, button.scene)) + [("(timeout)", choice.fallback)]
     }
