@@ -15,3 +15,17 @@ SPEC.md is a short brief. These readings were chosen without the owner.
 5. Every scene is on the disc once, whole, and no two overlap.
 6. No player meets a longer pause than the one that's reported.
 7. Arranging the scenes never makes the total of the longest freezes worse than my own order does.
+
+## Other rules
+- A reaction time is rounded up to whole ticks, and the tick that shows the cue is the first. Printed times are rounded up to whole milliseconds.
+- The first press decides, even during a freeze, and takes effect at the end of its tick. One that's too late is ignored.
+- If a choice outlasts its scene, the last picture is held and the timer runs on. That isn't a pause.
+- A frame takes its room from when the head sets off for it until it goes on screen. The screen's own copy isn't counted.
+- A scene begins only when the rest of it would arrive in time, or when the buffer is too full for waiting to help.
+- Once the current scene is all read, the head visits its branches, nearest first, and reads enough of each to cover the trip back, within its share of the buffer. After a press it reads only the chosen one. It looks no further than the next scene.
+- The head finishes a read that it has begun, even for a branch that has just been ruled out.
+- A layout is judged by the total of each branch's longest pause and each scene's longest stall. Buttons of one choice that lead to the same scene are one branch. The wait for the first picture isn't counted.
+- The story's own order is kept unless a better one is found, and the same story always gets the same layout.
+- A story is refused if a scene can't be reached, or a frame is larger than the buffer.
+- Names use ASCII letters, digits, `_` and `-`, and don't begin with `-`. No button can be called `wait`.
+- `play` stops at an ending, at a choice for which no move is left, or when a loop has no choice in it. Moves that are left over are ignored.
