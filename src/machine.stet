@@ -23,11 +23,20 @@ pub data Machine {
   buffer_sectors: Amount = 256,
 }
 
+// Whether `count` is the fewest units that cover the amount.
+pub spec fn rounds_up(amount: Int, unit: Int, count: Int) -> Bool {
+  count * unit >= amount > (count - 1) * unit
+}
+
 // A track is one turn of the spiral.
 pub fn Machine.track_of(self, sector: Size) -> Size { sector / @sectors_per_turn }
 
 // The beats that the head takes to get from one sector's track to another's, rounded up.
 pub fn Machine.seek_beats(self, from: Size, to: Size) -> Size {
+  spec crossed = (from / @sectors_per_turn - to / @sectors_per_turn).abs()
+  spec exact_us = if crossed == 0 { 0 } else { @settle_ms * 1000 + crossed * @track_us }
+  claim rounds_up(exact_us * (@frame_rate * @sectors_per_tick), 1_000_000, result)
+
   tracks = (@track_of(from) - @track_of(to)).abs()
   if tracks == 0 { return 0 }
   micros = @settle_ms * 1000 + tracks * @track_us
@@ -40,13 +49,17 @@ pub fn Machine.seek_beats(self, from: Size, to: Size) -> Size {
 
 // The fewest ticks that last this long.
 pub fn Machine.ticks_lasting(self, ms: Amount) -> Size {
-  claim result * 1000 >= ms * @frame_rate > (result - 1) * 1000
+  claim rounds_up(ms * @frame_rate, 1000, result)
 
   (ms * @frame_rate).ceil_div(1000)
 }
 
 // How long the ticks last, rounded up so that no pause is understated.
-pub fn Machine.ms_of(self, ticks: Size) -> Size { (ticks * 1000).ceil_div(@frame_rate) }
+pub fn Machine.ms_of(self, ticks: Size) -> Size {
+  claim rounds_up(ticks * 1000, @frame_rate, result)
+
+  (ticks * 1000).ceil_div(@frame_rate)
+}
 
 test "seek times, worked by hand" {
   // There are 288 beats in a second.

@@ -18,17 +18,25 @@ pub fn small_story(buffer_sectors: Int, scenes: Str) -> Story {
     """)
 }
 
-// A small story on a small machine, so that full buffers, freezes and loops are all common.
 pub fn random_story(seed: Int, max_scenes: Int = 5) -> Story {
+  script.parse(random_script(seed, max_scenes))
+}
+
+// A small story on a small machine, so that full buffers, freezes and loops are all common. Few of
+// its times are whole ticks and few of its frames are whole sectors, so a slip in rounding shows.
+pub fn random_script(seed: Int, max_scenes: Int = 5) -> Text {
   var rng = random.new(seed)
+  fastest = if rng.below(4) == 0 { 1000 } else { 60 }
+  frame_rate = pick(edit rng, 1, fastest)
+  sector_bytes = pick(edit rng, 1, 12)
   largest = pick(edit rng, 1, 7)
   var text = """
-    frame_rate 10
-    sector_bytes 1
+    frame_rate {frame_rate}
+    sector_bytes {sector_bytes}
     sectors_per_turn {pick(edit rng, 1, 9)}
     sectors_per_tick {pick(edit rng, 1, 6)}
-    settle_ms {pick(edit rng, 0, 200)}
-    track_us {pick(edit rng, 0, 60_000)}
+    settle_ms {pick(edit rng, 0, 2000 / frame_rate)}
+    track_us {pick(edit rng, 0, 600_000 / frame_rate)}
     buffer_sectors {largest + pick(edit rng, 0, 30)}
 
     """
@@ -36,7 +44,7 @@ pub fn random_story(seed: Int, max_scenes: Int = 5) -> Story {
   count = pick(edit rng, 1, max_scenes)
   for id in 0..count {
     length = pick(edit rng, 1, 20)
-    sizes = List.filled_by(length, _ => "{pick(edit rng, 1, largest)}")
+    sizes = List.filled_by(length, _ => "{pick(edit rng, 1, largest * sector_bytes)}")
     text.add("scene s{id}\nframes 1-{length} {sizes.join(" ")}\n")
 
     // Each scene leads to the next, among others, so that all of them can be reached.
@@ -45,14 +53,15 @@ pub fn random_story(seed: Int, max_scenes: Int = 5) -> Story {
     rng.shuffle(edit targets)
     fallback = targets.pop() else continue
     if not targets.is_empty() {
-      text.add("choice at {pick(edit rng, 1, length)} for {pick(edit rng, 1, 900)} ms\n")
+      ms = pick(edit rng, 1, 9000 / frame_rate)
+      text.add("choice at {pick(edit rng, 1, length)} for {ms} ms\n")
     }
 
     for button, target in targets { text.add("on b{button} s{target}\n") }
     text.add("then s{fallback}\n")
   }
 
-  script.parse(text)
+  text
 }
 
 pub fn random_order(story: Story, seed: Int) -> List<Size> {

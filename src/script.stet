@@ -1,5 +1,5 @@
 // Reads a story file. README.md describes the format.
-import ./machine { Machine, Amount, Delay, Rate, max_amount, max_delay, max_rate }
+import ./machine { Machine, Amount, Delay, Rate, max_amount, max_delay, max_rate, rounds_up }
 import ./story { Story, Scene, SceneId, Frame, Exit, Choice, Button }
 
 // One short line can name any number of frames, so a slip of the finger could fill the memory.
@@ -15,7 +15,9 @@ data Line { number: Size, words: List<Str> }
 fn Line.mistake(self, message: Text) -> Mistake { Mistake { line: @number, message } }
 
 fn Line.whole_number(self, word: Str, low: Int, high: Int) -> Int {
-  claim if succeeds { low <= result <= high }
+  claim if succeeds {
+    low <= result <= high and word.parse_digits(10) is some(n) and n == result
+  }
 
   if word.parse_digits(10) is some(number) and low <= number <= high { return Int(number) }
   fail @mistake("expected a number from {low} to {high}, but found '{word}'")
@@ -143,6 +145,11 @@ fn Reader.read_frames(edit self, line: Line, edit scene: Scene) {
 }
 
 fn Reader.frame_sectors(self, line: Line, bytes: Str) -> Amount {
+  // A frame gets the fewest sectors that hold it.
+  claim if succeeds {
+    bytes.parse_digits(10) is some(size) and rounds_up(size, @machine.sector_bytes, result)
+  }
+
   sectors = line.amount(bytes).ceil_div(@machine.sector_bytes)
   if sectors > @machine.buffer_sectors {
     fail line.mistake("a frame of {bytes} bytes doesn't fit in the buffer")
@@ -161,6 +168,12 @@ fn Reader.read_exit(self, lines: [Line], scene: Scene) -> Exit {
 }
 
 fn Reader.read_choice(self, lines: [Line], scene: Scene) -> Choice {
+  // The player gets all the time that the designer wrote, and less than a tick more.
+  claim if succeeds {
+    lines[0].words[4].parse_digits(10) is some(ms)
+      and rounds_up(ms * @machine.frame_rate, 1000, result.ticks)
+  }
+
   heading = lines[0]
   [_, "at", frame, "for", time, "ms"] =
     heading.words[..] else fail heading.mistake("expected 'choice at FRAME for TIME ms'")

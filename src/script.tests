@@ -50,6 +50,19 @@ test "a story with every kind of line" {
   expect story.scenes[1].exit == :then(2) and story.scenes[2].exit == :ending
 }
 
+test "sizes and reaction times are rounded up, on the default machine" {
+  scene = parse("""
+    scene a
+      frames 1-4 1 2048 2049 4096
+      choice at 1 for {each(959, 1000)} ms
+      on x a
+      then a
+    """).scenes[0]
+
+  expect scene.frames.map(frame => frame.sectors) == [1, 1, 2, 2]
+  expect scene.exit is :choice(choice) and choice.ticks == 24
+}
+
 test "Windows line endings and a byte-order mark make no difference" {
   expect parse("\u{feff}" + every_part.replace("\n", "\r\n")) == parse(every_part)
 }
