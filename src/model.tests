@@ -13,19 +13,19 @@ data Slot { meant_for: Picture, is_ahead: Bool, contents: Picture? = none }
 
 data Read { next: Int, end: Int, arrives_at: Int }
 
-data Model {
+pub type Model {
   platter: List<Picture>,
   now: Int = 0,
   slots: List<Slot> = [],
   head_at: Int = 0,
   read: Read? = none,
-  scene: Size = 0,
-  shown: Size = 0,
+  pub readonly scene: Size = 0,
+  pub readonly shown: Size = 0,
   ticks_spent: Int = 0,  // of the player's time
   chosen: Size? = none,
 }
 
-fn Model.new(disc: Disc) -> Model {
+pub fn Model.new(disc: Disc) -> Model {
   var platter = List<Picture>()
   for scene in disc.layout.order {
     for index, frame in disc.story.scenes[scene].frames {
@@ -36,7 +36,7 @@ fn Model.new(disc: Disc) -> Model {
   Model { platter }
 }
 
-fn Model.open_choice(self, disc: Disc) -> Choice? {
+pub fn Model.open_choice(self, disc: Disc) -> Choice? {
   :choice(choice) = disc.story.scenes[@scene].exit else return none
   if @shown > choice.cue and @chosen is none { choice } else { none }
 }
@@ -45,7 +45,7 @@ fn Model.next_scene(self, disc: Disc) -> Size? {
   if disc.story.scenes[@scene].exit is :then(next) { next } else { @chosen }
 }
 
-fn Model.choose(edit self, scene: Size) {
+pub fn Model.choose(edit self, scene: Size) {
   @chosen = scene
   @slots.retain(slot => not slot.is_ahead or slot.meant_for.scene == scene)
 }
@@ -127,7 +127,7 @@ fn Model.should_begin(self, disc: Disc) -> Bool {
   true
 }
 
-fn Model.step(edit self, disc: Disc) -> Event {
+pub fn Model.step(edit self, disc: Disc) -> Event {
   scene = disc.story.scenes[@scene]
   if @open_choice(disc) is some(choice) and @ticks_spent == choice.ticks {
     @choose(choice.fallback)

@@ -3,7 +3,7 @@ import unicode
 import ./buffer { Picture }
 import ./cabinet { Cabinet }
 import ./disc { Disc }
-import ./machine { max_amount }
+import ./machine { Amount, max_amount }
 import ./report
 import ./script { no_press }
 import ./story { Choice, SceneId }
@@ -26,9 +26,16 @@ data Reaction { button: Size, during_tick: Size }
 
 // The game stops at an ending, at a choice that has no move, or once it's going round in a circle.
 pub fn play(disc: Disc, moves: [Move]) -> Text fails BadMove {
+  // No button is pressed but the one that the latest move named.
+  claim before Cabinet.press(_, _, button) {
+    last react returned some(due) and due.button == button
+  }
+
   var cabinet = Cabinet(disc), log = Timeline { disc }, used = 0
   var reaction: Reaction? = none, since_last_choice = Set.of([SceneId(0)])
   loop {
+    invariant reaction is none or last react returned latest and latest == reaction
+
     scene = disc.story.scenes[cabinet.scene()]
     was_before_cue = cabinet.prompt is :before_cue
     event = cabinet.step(disc)
@@ -64,6 +71,27 @@ pub fn play(disc: Disc, moves: [Move]) -> Text fails BadMove {
 }
 
 fn react(disc: Disc, choice: Choice, move: Move, cue_tick: Size) -> Reaction? {
+  // It's the button that the player named, during the tick that their moment falls in.
+  claim if succeeds {
+    match move {
+      :wait => result is none
+      :press(pressed, ms) => {
+        result is some(due)
+          and choice.buttons[due.button].name == pressed
+          and 0 <= ms * disc.story.machine.frame_rate - (due.during_tick - cue_tick) * 1000 < 1000
+      }
+    }
+  }
+
+  // A press within the time that the designer wrote is never too late.
+  claim if succeeds and move is :press(_, ms) and result is some(due) {
+    every allowed_ms: Amount {
+      if ms < allowed_ms {
+        due.during_tick < cue_tick + disc.story.machine.ticks_lasting(allowed_ms)
+      }
+    }
+  }
+
   :press(name, after_ms) = move else return none
   button = choice.buttons.find_where(button => button.name == name) else {
     names = choice.buttons.map(button => button.name).join(", ")

@@ -1,10 +1,15 @@
+import random
+import ./model { Model }
 import ./samples { small_story }
 
-// The timeline on one line, without its heading.
+// The timeline's rows, without its heading or its padding.
+fn rows_of(disc: Disc, moves: [Move]) -> List<Text> {
+  play(disc, moves).lines()[1..].map(line => line.words().list().join(" "))
+}
+
 fn game(buffer_sectors: Int, scenes: Str, moves: Str) -> Text {
   story = small_story(buffer_sectors, scenes)
-  timeline = play(Disc(story, story.script_order()), moves.words().map(word => parse_move(word)))
-  timeline.lines()[1..].map(line => line.words().list().join(" ")).join("; ")
+  rows_of(Disc(story, story.script_order()), moves.words().map(word => parse_move(word))).join("; ")
 }
 
 const starved = "scene a;frames 1-4 8;choice at 2 for 200 ms;on x b;then c;"
@@ -46,4 +51,87 @@ test "a game stops when the moves run out, or when it could only repeat" {
 test "a move is a button and a time, or a wait" {
   expect parse_move("wait") == :wait and parse_move("up@25") == :press("up", 25)
   expect parse_move(each("up", "up@", "up@-1", "up@1s", "up@1000000001")) fails BadMove { .. }
+}
+
+test "a press in a choice's last millisecond is taken, at any frame rate" {
+  story = script.parse("""
+    frame_rate {each(1, 7, 24, 30, 60, 333, 501, 999, 1000)}
+    scene a
+      frames 1 1
+      choice at 1 for 1000 ms
+      on x a
+      then a
+    """)
+
+  disc = Disc(story, [0])
+  expect play(disc, [:press("x", 999)]).contains("x is taken")
+  expect play(disc, [:press("x", 1000)]) == play(disc, [:wait])
+}
+
+// Something that a player saw for one tick, or that happened between two.
+data Entry { tick: Int, cuts: Int, what: Text, frame: Int? }
+
+data Game { moves: List<Move> = [], entries: List<Entry> = [], now: Int = 0, cuts: Int = 0 }
+
+fn Game.note(edit self, what: Str, ticks: Int = 0, frame: Int? = none) {
+  @entries.push(Entry { tick: @now, cuts: @cuts, what, frame })
+  @now += ticks
+}
+
+// Plays the plain cabinet with a stopwatch, and makes up a move for each of the first few choices.
+fn Game.play(edit self, disc: Disc, seed: Int) {
+  rate = disc.story.machine.frame_rate
+  var model = Model(disc), player = random.new(seed), unprompted: List<Size> = [0]
+  var cue_tick = 0, button = 0, after_ms = 0
+  loop {
+    was_open = model.open_choice(disc) is not none
+    event = model.step(disc)
+    if not was_open and model.open_choice(disc) is some(choice) {
+      @note("the choice opens")
+      if @moves.size == 3 { return @note("there are no more moves") }
+      (cue_tick, unprompted) = (@now, [])
+      button = player.below(choice.buttons.size)
+      after_ms = player.below((choice.ticks + 3) * 1000 / rate)  // Some come too late.
+      @moves.push(:press(choice.buttons[button].name, after_ms))
+    }
+
+    scene = disc.story.scenes[model.scene]
+    match event {
+      :shown(picture) => @note(scene.name, 1, scene.first_number + picture.index)
+      :frozen => @note(if model.shown == 0 { "pause of # ms" } else { "stall of # ms" }, 1)
+      :held => @note("the last picture is held for # ms", 1)
+      :timed_out => @note("the time runs out")
+      :cut if unprompted.has(model.scene) =>
+        return @note("the story repeats from here, with no more choices")
+      :cut => {
+        unprompted.push(model.scene)
+        @cuts += 1
+      }
+      :ended => return @note("the end")
+    }
+
+    if model.open_choice(disc) is some(choice) and after_ms * rate < (@now - cue_tick) * 1000 {
+      model.choose(choice.buttons[button].scene)
+      @note("{choice.buttons[button].name} is taken")
+    }
+  }
+}
+
+fn Game.rows(self, rate: Int) -> List<Text> {
+  @entries.chunks_by(entry => (entry.cuts, entry.what)).map(run => {
+    first = run[0]
+    var row = "{(first.tick * 1000 + rate - 1) / rate} "
+    row.add(first.what.replace("#", "{(run.size * 1000 + rate - 1) / rate}"))
+    if first.frame is some(number) { row.add(" {number}") }
+    if run[1..].last()?.frame is some(number) { row.add("-{number}") }
+    row
+  })
+}
+
+test "the timeline is what a player of the plain cabinet sees" (seed: u32) {
+  story = samples.random_story(seed)
+  disc = Disc(story, samples.random_order(story, seed))
+  var plain = Game {}
+  plain.play(disc, seed)
+  expect rows_of(disc, plain.moves) == plain.rows(story.machine.frame_rate)
 }

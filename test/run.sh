@@ -16,6 +16,12 @@ grep -q 'stalls add up to 0 ms' out
 test "$(grep -Ec 'pause|stall' out)" = 1
 grep -q 'teapot 1-360' out
 
+# The first choice lasts 1,000 ms, though a tick isn't a whole number of them.
+"$PROGRAM" play "$story" jump@990 > out
+grep -q 'jump is taken' out
+"$PROGRAM" play "$story" jump@1000 > out
+grep -q 'the time runs out' out
+
 code=0
 "$PROGRAM" plan missing 2> err || code=$?
 test "$code" = 2
