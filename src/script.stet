@@ -1,6 +1,6 @@
 // Reads a story file. README.md describes the format.
 import ./machine { Machine, Amount, Delay, Rate, max_amount, max_delay, max_rate, rounds_up }
-import ./story { Story, Scene, SceneId, Frame, Exit, Choice, Button }
+import ./story { Story, Scene, SceneId, Frame, Exit, Choice, Button, are_packed, is_playable }
 
 // One short line can name any number of frames, so a slip of the finger could fill the memory.
 const max_frames = 10_000_000
@@ -47,11 +47,12 @@ pub fn parse(source: [u8]) -> Story fails Mistake {
     ids: number_scenes(starts.map(at => lines[at])),
   }
 
-  var story = Story { machine: reader.machine, scenes: [] }
+  var scenes = List<Scene>()
   for id, start in starts {
-    story.scenes.push(reader.read_scene(lines[start..(starts.get(id + 1) else lines.size)]))
+    scenes.push(reader.read_scene(lines[start..(starts.get(id + 1) else lines.size)]))
   }
 
+  story = Story(reader.machine, scenes)
   reachable = Set.of(story.breadth_first())
   for id, scene in story.scenes {
     if not reachable.has(id) {
@@ -110,6 +111,8 @@ type Reader { machine: Machine, ids: Map<Text, SceneId>, frame_count: Size = 0 }
 
 // A scene's lines are its heading, then its frames, and then its way out.
 fn Reader.read_scene(edit self, lines: [Line]) -> Scene {
+  claim if succeeds { is_playable(result, @machine) }
+
   var scene = Scene { name: lines[0].words[1], first_number: 0, frames: [], exit: :ending }, at = 1
   while at < lines.size and lines[at].words[0] == "frames" {
     @read_frames(lines[at], edit scene)
@@ -123,6 +126,8 @@ fn Reader.read_scene(edit self, lines: [Line]) -> Scene {
 }
 
 fn Reader.read_frames(edit self, line: Line, edit scene: Scene) {
+  claim if are_packed(old scene.frames, @machine) { are_packed(scene.frames, @machine) }
+
   if line.words.size < 3 { fail line.mistake("expected 'frames FIRST-LAST BYTES...'") }
   (first_word, last_word) = line.words[1].cut('-')
   first = line.frame_number(first_word)
@@ -173,6 +178,8 @@ fn Reader.read_choice(self, lines: [Line], scene: Scene) -> Choice {
     lines[0].words[4].parse_digits(10) is some(ms)
       and rounds_up(ms * @machine.frame_rate, 1000, result.ticks)
   }
+
+  claim if succeeds { result.cue < scene.frames.size and result.ticks > 0 }
 
   heading = lines[0]
   [_, "at", frame, "for", time, "ms"] =

@@ -3,7 +3,14 @@ import ./machine { Machine, Amount }
 
 pub type SceneId = Size  // A position in Story.scenes. Play begins with scene 0.
 
-pub data Story { machine: Machine, scenes: List<Scene> }
+pub type Story { pub readonly machine: Machine, pub readonly scenes: List<Scene> }
+  claim every scene in @scenes { is_playable(scene, @machine) }
+
+pub fn Story.new(machine: Machine, take scenes: List<Scene>) -> Story {
+  proved require every scene in scenes { is_playable(scene, machine) }
+
+  Story { machine, scenes }
+}
 
 pub data Scene {
   name: Text,
@@ -33,12 +40,32 @@ pub data Choice {
 
 pub data Button { name: Text, scene: SceneId }
 
+// A frame that didn't fit the buffer, or a cue that never came, would stop a game for good.
+pub spec fn is_playable(scene: Scene, machine: Machine) -> Bool {
+  scene.frames.size > 0
+    and are_packed(scene.frames, machine)
+    and if scene.exit is :choice(choice) { choice.cue < scene.frames.size and choice.ticks > 0 }
+}
+
+// The frames lie end to end from the start of their scene, and each fits in the buffer.
+pub spec fn are_packed(frames: [Frame], machine: Machine) -> Bool {
+  every at, frame in frames {
+    frame.sectors <= machine.buffer_sectors
+      and frame.offset == if at == 0 { 0 } else { frames[at - 1].offset + frames[at - 1].sectors }
+  }
+}
+
 pub fn Scene.sectors(self) -> Size {
   last = @frames[@frames.size - 1]
   last.offset + last.sectors
 }
 
 pub fn Scene.work_out_notices(edit self, machine: Machine) {
+  claim @frames.size == old @frames.size
+  claim every at, frame in old @frames {
+    @frames[at].offset == frame.offset and @frames[at].sectors == frame.sectors
+  }
+
   var later: Size = 0
   for at in reverse 0..@frames.size {
     later = @frames[at].sectors + max(later - machine.sectors_per_tick, 0)
