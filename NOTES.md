@@ -26,6 +26,6 @@ SPEC.md is a short brief. These readings were chosen without the owner.
 - The head finishes a read that it has begun, even for a branch that has just been ruled out.
 - A layout is judged by the total of each branch's longest pause and each scene's longest stall. Buttons of one choice that lead to the same scene are one branch. The wait for the first picture isn't counted.
 - The story's own order is kept unless a better one is found, and the same story always gets the same layout.
-- A story is refused if a scene can't be reached, or a frame is larger than the buffer.
+- A story is refused if a scene can't be reached, a frame is larger than the buffer, or the disc's tracks would take the head over 10¹⁰ seconds to cross.
 - Names use ASCII letters, digits, `_` and `-`, and don't begin with `-`. No button can be called `wait`.
 - `play` stops at an ending, at a choice for which no move is left, or when a loop has no choice in it. Moves that are left over are ignored.

@@ -7,8 +7,9 @@
 pub const max_rate = 1000
 pub const max_amount = 1_000_000_000
 pub const max_delay = 1_000_000
+pub const max_travel_seconds = 10_000_000_000
 
-// These ranges keep the clock's arithmetic inside 64 bits.
+// With the limit on travel, these ranges keep the clock's arithmetic inside 64 bits.
 pub type Rate = Int where 1 <= it <= max_rate
 pub type Amount = Int where 1 <= it <= max_amount
 pub type Delay = Int where 0 <= it <= max_delay
@@ -30,6 +31,11 @@ pub spec fn rounds_up(amount: Int, unit: Int, count: Int) -> Bool {
 
 // A track is one turn of the spiral.
 pub fn Machine.track_of(self, sector: Size) -> Size { sector / @sectors_per_turn }
+
+// Whether the clock can count a seek across this many sectors.
+pub fn Machine.can_cross(self, sectors: Size) -> Bool {
+  i128(@track_of(sectors)) * @track_us <= max_travel_seconds * 1_000_000
+}
 
 // The beats that the head takes to get from one sector's track to another's, rounded up.
 pub fn Machine.seek_beats(self, from: Size, to: Size) -> Size {

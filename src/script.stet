@@ -1,5 +1,7 @@
 // Reads a story file. README.md describes the format.
-import ./machine { Machine, Amount, Delay, Rate, max_amount, max_delay, max_rate, rounds_up }
+import ./machine {
+  Machine, Amount, Delay, Rate, max_amount, max_delay, max_rate, max_travel_seconds, rounds_up,
+}
 import ./story { Story, Scene, SceneId, Frame, Exit, Choice, Button, are_packed, is_playable }
 
 // One short line can name any number of frames, so a slip of the finger could fill the memory.
@@ -47,9 +49,13 @@ pub fn parse(source: [u8]) -> Story fails Mistake {
     ids: number_scenes(starts.map(at => lines[at])),
   }
 
-  var scenes = List<Scene>()
+  var scenes = List<Scene>(), sectors: Size = 0
   for id, start in starts {
     scenes.push(reader.read_scene(lines[start..(starts.get(id + 1) else lines.size)]))
+    sectors += scenes[id].sectors()
+    if not reader.machine.can_cross(sectors) {
+      fail lines[start].mistake("crossing the disc would take over {max_travel_seconds} seconds")
+    }
   }
 
   story = Story(reader.machine, scenes)

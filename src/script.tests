@@ -101,6 +101,15 @@ test "mistakes in frames" {
   expect complaint("scene a;frames 0-10000000 1") == "2: a story can have at most 10000000 frames"
 }
 
+test "a disc can't be so wide that a seek would overflow the clock" {
+  slow = "frame_rate 1000;sectors_per_tick 1000;sector_bytes 1;sectors_per_turn 1;"
+    + "track_us 1000000;buffer_sectors 1000000000;scene a;frames 1-5 1000000000;then b;scene b;"
+  widest = parse("{slow}frames 1-5 1000000000".replace(";", "\n"))
+  expect widest.machine.seek_beats(0, 10_000_000_000) == 10_000_000_000_040_000
+  expect complaint(slow + each("frames 1-5 1000000000;frames 6 1", "frames 1-10000 1000000000"))
+    == "10: crossing the disc would take over 10000000000 seconds"
+}
+
 fn exit_complaint(lines: Str) -> Text { complaint("scene a;frames 1-9 1;{lines}") }
 
 test "mistakes in the way out of a scene" {
