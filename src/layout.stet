@@ -18,9 +18,25 @@ pub fn Layout.new(sizes: [Size], take order: List<SceneId>) -> Layout {
     }
   }
 
+  // They lie in that order, with no gaps.
+  claim every at, scene in result.order {
+    result.starts[scene]
+      == if at == 0 {
+        0
+      } else {
+        result.starts[result.order[at - 1]] + sizes[result.order[at - 1]]
+      }
+  }
+
   var starts = List.filled(sizes.size, Size(0)), is_placed = List.filled(sizes.size, false)
   var next: Size = 0
-  for scene in order {
+  for done, scene in order {
+    invariant next == if done == 0 { 0 } else { starts[order[done - 1]] + sizes[order[done - 1]] }
+    invariant every at in 0..done { order[at] < sizes.size and is_placed[order[at]] }
+    invariant every at in 0..done {
+      starts[order[at]] == if at == 0 { 0 } else { starts[order[at - 1]] + sizes[order[at - 1]] }
+    }
+
     invariant every a in 0..sizes.size {
       if is_placed[a] { starts[a] + sizes[a] <= next }
     }

@@ -55,6 +55,14 @@ pub spec fn are_packed(frames: [Frame], machine: Machine) -> Bool {
   }
 }
 
+pub proof fn frames_ascend(frames: [Frame], machine: Machine) {
+  require are_packed(frames, machine)
+
+  claim every b in 0..frames.size {
+    every a in 0..b { frames[a].offset + frames[a].sectors <= frames[b].offset }
+  }
+}
+
 pub fn Scene.sectors(self) -> Size {
   last = @frames[@frames.size - 1]
   last.offset + last.sectors
@@ -73,8 +81,22 @@ pub fn Scene.work_out_notices(edit self, machine: Machine) {
   }
 }
 
+pub spec fn Scene.leads_to(self, next: SceneId) -> Bool {
+  match @exit {
+    :ending => false
+    :then(scene) => scene == next
+    :choice(choice) => choice.fallback == next
+      or any button in choice.buttons { button.scene == next }
+  }
+}
+
 // The scenes that can come next, once each.
 pub fn Scene.branches(self) -> List<SceneId> {
+  claim every next: SceneId { result.has(next) == @leads_to(next) }
+  claim every b in 0..result.size {
+    every a in 0..b { result[a] != result[b] }
+  }
+
   match @exit {
     :ending => []
     :then(next) => [next]
