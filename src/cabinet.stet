@@ -1,5 +1,7 @@
 // The cabinet as it runs. Each tick moves the screen, the reaction timer and the head together.
-import ./buffer { Buffer, Picture }
+part cabinet_rules
+
+import ./buffer { Buffer, Picture, Run }
 import ./disc { Disc }
 import ./head { Head }
 import ./story { Scene, SceneId }
@@ -26,6 +28,9 @@ pub type Cabinet { pub readonly buffer: Buffer, pub readonly prompt: Prompt, hea
 
 // A cabinet that has just been switched on.
 pub fn Cabinet.new(disc: Disc) -> Cabinet {
+  claim result.is_sound(disc)
+  claim result.buffer.current == Run { scene: 0 } and result.buffer.played == 0
+
   first = disc.story.scenes[0]
   Cabinet {
     buffer: Buffer(disc.story.machine.buffer_sectors, 0, first.frames.size),
@@ -47,6 +52,9 @@ fn first_prompt(scene: Scene) -> Prompt {
 // Takes the choice's button at that position, as pressed during the tick that has just gone by.
 pub fn Cabinet.press(edit self, disc: Disc, button: Size) {
   require @prompt is :open(_)
+  proved require @is_sound(disc)
+
+  claim @is_sound(disc)
 
   // The story goes where that button leads, and the current scene loses nothing.
   claim disc.story.scenes[@scene()].exit is :choice(offered)
@@ -63,7 +71,11 @@ fn Cabinet.settle(edit self, next: SceneId) {
 }
 
 pub fn Cabinet.step(edit self, disc: Disc) -> Event {
+  proved require @is_sound(disc)
+
+  claim @is_sound(disc)
   claim plays_in_order(disc, old self, result, self)
+  claim moves_on(disc.story.scenes[(old self).scene()], old self, result)
   claim keeps_time(disc.story.scenes[(old self).scene()], old self, result, self)
 
   // Once a scene has begun, the picture freezes only for a frame that hasn't arrived.
@@ -97,55 +109,6 @@ pub fn Cabinet.step(edit self, disc: Disc) -> Event {
   @run_timer(scene, event)
   @run_head(disc)
   event
-}
-
-// Each picture is the next of the current scene, and has arrived. The scene changes only after its
-// last frame, and only to the one that was settled on.
-spec fn plays_in_order(disc: Disc, before: Cabinet, event: Event, after: Cabinet) -> Bool {
-  was = before.buffer
-  now = after.buffer
-  stays = now.current.scene == was.current.scene and now.length == was.length
-  match event {
-    :shown(picture) => {
-      picture.scene == was.current.scene
-        and picture.index == was.played
-        and picture.index < was.current.frames - Int(was.current.is_arriving)
-        and stays
-        and now.played == was.played + 1
-    }
-    :cut => {
-      was.played == was.length
-        and before.prompt == :settled(now.current.scene)
-        and now.played == 0
-        and now.length == disc.story.scenes[now.current.scene].frames.size
-        and match disc.story.scenes[now.current.scene].exit {
-          :ending => after.prompt == :ending
-          :then(next) => after.prompt == :settled(next)
-          :choice(_) => after.prompt == :before_cue
-        }
-    }
-    :held | :ended => was.played == was.length and stays and now.played == was.played
-    :frozen | :timed_out => stays and now.played == was.played
-  }
-}
-
-// The timer starts full at the cue, and loses a tick only when the picture isn't waiting for the
-// disc. The story takes the fallback only when it's empty.
-spec fn keeps_time(scene: Scene, before: Cabinet, event: Event, after: Cabinet) -> Bool {
-  if event is :shown(picture) and scene.exit is :choice(choice) and picture.index == choice.cue {
-    return after.prompt is :open(left) and left == choice.ticks - 1
-  }
-
-  :open(had) = before.prompt
-    else return event is not :timed_out and (event is :cut or after.prompt == before.prompt)
-
-  match event {
-    :frozen => after.prompt == before.prompt
-    :shown(_) | :held => after.prompt is :open(left) and left == had - 1
-    :timed_out =>
-      had == 0 and scene.exit is :choice(choice) and after.prompt == :settled(choice.fallback)
-    :cut | :ended => false
-  }
 }
 
 fn Cabinet.run_screen(edit self, disc: Disc, scene: Scene) -> Event {

@@ -33,6 +33,16 @@ test "a scene waits at its start so as not to stutter" {
   expect film(small_story(20, "scene a;frames 1-3 1 1 16")) == ". . . a1 a2 a3"
 }
 
+test "a story can lead back to its first scene" {
+  story = small_story(
+    12,
+    "scene a;frames 1 1;choice at 1 for 100 ms;on x c;then b;"
+      + "scene b;frames 1 1;then a;scene c;frames 1 1",
+  )
+
+  expect film(story, 2).replace(". ", "") == "a1 ! / b1 / a1 / c1"
+}
+
 // The buffer holds one frame, so each read misses its sector or just catches it, and takes a turn.
 const starved = "scene a;frames 1-4 8;choice at 2 for 200 ms;on x b;then c;"
   + "scene b;frames 1 1;scene c;frames 1 1"

@@ -30,14 +30,28 @@ pub fn run(disc: Disc) -> Survey {
   start_up = begin_scene(edit cabinet, disc)
   stalls = List.filled(disc.story.scenes.size, Size(0))
   var search = Search { found: Survey { start_up, pauses: Map(), stalls }, waiting: [cabinet] }
-  while search.waiting.pop() is some(next) { search.play_scene(disc, next, 0) }
+  while search.waiting.pop() is some(next) {
+    invariant search.is_sound(disc)
+
+    search.play_scene(disc, next, 0)
+  }
+
   search.found
 }
 
 // Runs until the scene's first frame has been shown, and returns the ticks that it waited.
 fn begin_scene(edit cabinet: Cabinet, disc: Disc) -> Size {
+  proved require cabinet.is_sound(disc)
+
+  claim cabinet.is_sound(disc)
+
   var ticks: Size = 0
-  while cabinet.step(disc) is :frozen { ticks += 1 }
+  while cabinet.step(disc) is :frozen {
+    invariant cabinet.is_sound(disc)
+
+    ticks += 1
+  }
+
   ticks
 }
 
@@ -47,11 +61,21 @@ type Search {
   visited: Map<Cabinet, Size> = Map(),  // the most that a run had stalled when it got there
 }
 
+spec fn Search.is_sound(self, disc: Disc) -> Bool {
+  every cabinet in @waiting { cabinet.is_sound(disc) }
+}
+
 // Plays on to the next scene without pressing, and also tries each press on the way.
 fn Search.play_scene(edit self, disc: Disc, take start: Cabinet, stalled_before: Size) {
+  proved require @is_sound(disc), start.is_sound(disc)
+
+  claim @is_sound(disc)
+
   var cabinet = start, stalled = stalled_before
   from = cabinet.scene()
   loop {
+    invariant @is_sound(disc) and cabinet.is_sound(disc)
+
     undecided = if cabinet.prompt is :open(_) { some(copy cabinet) } else { none }
     event = cabinet.step(disc)
     @found.steps += 1
@@ -84,6 +108,10 @@ fn Search.play_scene(edit self, disc: Disc, take start: Cabinet, stalled_before:
 
 // A pressed cabinet has no more to decide in this scene, so this recurses only one level.
 fn Search.try_buttons(edit self, disc: Disc, undecided: Cabinet, stalled: Size) {
+  proved require @is_sound(disc), undecided.is_sound(disc)
+
+  claim @is_sound(disc)
+
   :choice(choice) =
     disc.story.scenes[undecided.scene()].exit else panic("only a choice opens a prompt")
   for button in 0..choice.buttons.size {
