@@ -3,7 +3,7 @@
 //
 // A frame takes up its room from when the head sets off for it, until it goes on screen. Each
 // scene's frames arrive and leave in order, so a few counts say exactly which ones are here.
-import ./story { SceneId }
+import ./story { Story, SceneId }
 
 // What has been read of one scene.
 pub data Run {
@@ -37,6 +37,19 @@ pub type Buffer {
 
   // No branch gets any room while the current scene has a frame that still needs some.
   claim @ahead.is_empty() or @current.frames == @length
+
+// The room that it counts as used is what the story says that its frames take.
+pub spec fn Buffer.counts_true_sizes(self, story: Story) -> Bool {
+  @played <= @current.landed()
+    and @current.has_true_size(story, @played)
+    and every run in @ahead { run.frames > 0 and run.has_true_size(story, 0) }
+}
+
+spec fn Run.has_true_size(self, story: Story, played: Size) -> Bool {
+  scene = story.scenes.get(@scene) else return false
+  played <= @frames <= scene.frames.size
+    and @sectors == scene.frames[played..@frames].sum(frame => frame.sectors)
+}
 
 pub fn Buffer.new(capacity: Size, scene: SceneId, length: Size) -> Buffer {
   Buffer { capacity, current: Run { scene }, length }

@@ -147,27 +147,43 @@ fn Cabinet.run_timer(edit self, scene: Scene, event: Event) {
 
 // Each read begins on the beat that the one before it ends.
 fn Cabinet.run_head(edit self, disc: Disc) {
+  proved require @is_sound(disc)
+
+  claim @is_sound(disc)
+
   machine = disc.story.machine
   var beats_left: Size = machine.sectors_per_tick
   while @head.busy < beats_left {
+    invariant @is_sound(disc)
+
     beats_left -= @head.busy
     @head.spin(machine, @head.busy)
     @buffer.land()
-    wanted = @wanted(disc) else break
-    sectors = disc.story.scenes[wanted.scene].frames[wanted.index].sectors
-    if not @buffer.has_room(sectors) { break }
-
-    if @buffer.has_whole_scene() {
-      @buffer.load_ahead(wanted.scene, sectors)
-    } else {
-      @buffer.load(sectors)
-    }
-
-    @head.begin_read(machine, disc.first_sector(wanted.scene, wanted.index), sectors)
+    if not @fetch(disc) { break }
   }
 
   @head.spin(machine, beats_left)
   if @head.busy == 0 { @buffer.land() }
+}
+
+// Sends the head for the next frame. Returns false if none is wanted, or there's no room for it.
+fn Cabinet.fetch(edit self, disc: Disc) -> Bool {
+  proved require @is_sound(disc)
+
+  claim @is_sound(disc)
+
+  wanted = @wanted(disc) else return false
+  sectors = disc.story.scenes[wanted.scene].frames[wanted.index].sectors
+  if not @buffer.has_room(sectors) { return false }
+
+  if @buffer.has_whole_scene() {
+    @buffer.load_ahead(wanted.scene, sectors)
+  } else {
+    @buffer.load(sectors)
+  }
+
+  @head.begin_read(disc.story.machine, disc.first_sector(wanted.scene, wanted.index), sectors)
+  true
 }
 
 // The frame to read next. The current scene comes first, and then the scene that's sure to follow

@@ -2,7 +2,9 @@
 part of cabinet
 
 // True of a new cabinet, and kept by every step and press, so it holds throughout any game.
-pub spec fn Cabinet.is_sound(self, disc: Disc) -> Bool { @follows_story(disc) }
+pub spec fn Cabinet.is_sound(self, disc: Disc) -> Bool {
+  @follows_story(disc) and @follows_tour(disc) and @buffer.counts_true_sizes(disc.story)
+}
 
 // The prompt is the one that the story gives for this point in the scene.
 spec fn Cabinet.follows_story(self, disc: Disc) -> Bool {
@@ -18,6 +20,17 @@ spec fn Cabinet.follows_story(self, disc: Disc) -> Bool {
       :settled(next) => @buffer.played > choice.cue and scene.leads_to(next)
     }
   }
+}
+
+// Branches are read in the order of the tour. Once the next scene is known, only it is kept.
+spec fn Cabinet.follows_tour(self, disc: Disc) -> Bool {
+  ahead = @buffer.ahead
+  if @prompt is :settled(next) {
+    return ahead.size <= 1 and every run in ahead { run.scene == next }
+  }
+
+  tour = disc.tours.get(@buffer.current.scene) else return false
+  ahead.size <= tour.size and every at, run in ahead { run.scene == tour[at].scene }
 }
 
 // After a scene's last frame the game ends if that's an ending, and otherwise cuts as soon as the
