@@ -38,9 +38,22 @@ pub type Buffer {
   // No branch gets any room while the current scene has a frame that still needs some.
   claim @ahead.is_empty() or @current.frames == @length
 
-// The room that it counts as used is what the story says that its frames take.
+  // Only the frame that was last given room can be on its way.
+  claim if @current.is_arriving { @ahead.is_empty() and @current.frames > 0 }
+  claim every at, run in @ahead {
+    if run.is_arriving { at == @ahead.size - 1 and run.frames > 0 }
+  }
+
+// The frame that's on its way.
+pub spec fn Buffer.arriving(self) -> Picture? {
+  run = @ahead.last() else @current
+  if run.is_arriving { Picture { scene: run.scene, index: run.frames - 1 } } else { none }
+}
+
+// Its own size, and the room that it counts for its frames, are what the story says.
 pub spec fn Buffer.counts_true_sizes(self, story: Story) -> Bool {
-  @played <= @current.landed()
+  @capacity == story.machine.buffer_sectors
+    and @played <= @current.landed()
     and @current.has_true_size(story, @played)
     and every run in @ahead { run.frames > 0 and run.has_true_size(story, 0) }
 }
@@ -63,6 +76,9 @@ pub fn Buffer.is_played_out(self) -> Bool { @played == @length }
 // Gives room to the current scene's next frame.
 pub fn Buffer.load(edit self, sectors: Size) {
   require not @has_whole_scene(), @has_room(sectors)
+  proved require @arriving() is none
+
+  claim @current.landed() == (old @current).landed()
 
   @current.add(sectors)
   @used += sectors
@@ -71,6 +87,9 @@ pub fn Buffer.load(edit self, sectors: Size) {
 // Gives room to a branch's next frame. It's either the last branch that was read, or a new one.
 pub fn Buffer.load_ahead(edit self, scene: SceneId, sectors: Size) {
   require @has_whole_scene(), @has_room(sectors)
+  proved require @arriving() is none
+
+  claim @ahead.sum(run => run.frames) == (old @ahead).sum(run => run.frames) + 1
 
   // The current scene keeps every frame that it had.
   claim @current == old @current and @played == old @played
@@ -99,7 +118,7 @@ pub fn Buffer.play(edit self, sectors: Size) -> Picture {
 
 // Frees the room of every other branch.
 pub fn Buffer.keep_only(edit self, scene: SceneId) {
-  claim every run in @ahead { run.scene == scene }
+  claim every run in @ahead { run.scene == scene and (old @ahead).has(run) }
   claim @current == old @current and @played == old @played
 
   kept = @branch(scene)

@@ -4,6 +4,7 @@ part cabinet_rules
 import ./buffer { Buffer, Picture, Run }
 import ./disc { Disc }
 import ./head { Head }
+import ./machine { Machine }
 import ./story { Scene, SceneId }
 
 // How far the current scene has got with deciding what follows it.
@@ -54,7 +55,7 @@ pub fn Cabinet.press(edit self, disc: Disc, button: Size) {
   require @prompt is :open(_)
   proved require @is_sound(disc)
 
-  claim @is_sound(disc)
+  claim @is_sound(disc) and takes_no_time(old self, self)
 
   // The story goes where that button leads, and the current scene loses nothing.
   claim disc.story.scenes[@scene()].exit is :choice(offered)
@@ -77,6 +78,20 @@ pub fn Cabinet.step(edit self, disc: Disc) -> Event {
   claim plays_in_order(disc, old self, result, self)
   claim moves_on(disc.story.scenes[(old self).scene()], old self, result)
   claim keeps_time(disc.story.scenes[(old self).scene()], old self, result, self)
+
+  // The head keeps the same time as the screen.
+  claim if result is :shown(_) | :frozen | :held {
+    head_takes_a_tick(disc.story.machine, old self, self)
+  } else {
+    takes_no_time(old self, self)
+  }
+
+  // Every read goes through these two methods, so their claims cover one within a tick too.
+  claim never uses Buffer.load except [Cabinet.fetch]
+  claim never uses Buffer.load_ahead except [Cabinet.fetch]
+  claim never uses Head.begin_read except [Cabinet.fetch]
+  claim never uses Buffer.land except [Cabinet.pass_beats]
+  claim never uses Head.spin except [Cabinet.pass_beats]
 
   // Once a scene has begun, the picture freezes only for a frame that hasn't arrived.
   claim if result is :frozen { @buffer.played == 0 or not (old @buffer).has_next_frame() }
@@ -149,28 +164,53 @@ fn Cabinet.run_timer(edit self, scene: Scene, event: Event) {
 fn Cabinet.run_head(edit self, disc: Disc) {
   proved require @is_sound(disc)
 
-  claim @is_sound(disc)
+  claim @is_sound(disc) and head_takes_a_tick(disc.story.machine, old self, self)
+  claim @buffer.current.landed() >= (old @buffer).current.landed()
 
   machine = disc.story.machine
   var beats_left: Size = machine.sectors_per_tick
   while @head.busy < beats_left {
-    invariant @is_sound(disc)
+    spec passed = machine.sectors_per_tick - beats_left
+
+    invariant @is_sound(disc) and passed >= 0
+    invariant (@head.angle + beats_left) % machine.sectors_per_turn
+      == (old @head.angle + machine.sectors_per_tick) % machine.sectors_per_turn
+    invariant (self == old self and passed == 0)
+      or (old @head.busy < machine.sectors_per_tick and @buffer.arriving() is not none)
 
     beats_left -= @head.busy
-    @head.spin(machine, @head.busy)
-    @buffer.land()
+    @pass_beats(disc, @head.busy)
     if not @fetch(disc) { break }
   }
 
-  @head.spin(machine, beats_left)
+  @pass_beats(disc, beats_left)
+}
+
+fn Cabinet.pass_beats(edit self, disc: Disc, beats: Size) {
+  proved require @is_sound(disc)
+
+  claim @is_sound(disc)
+
+  // A frame arrives when the last beat of its read has gone by, and no sooner.
+  claim @head.busy == max(old @head.busy - beats, 0)
+  claim if beats < old @head.busy { @buffer == old @buffer } else { @buffer.arriving() is none }
+
+  @head.spin(disc.story.machine, beats)
   if @head.busy == 0 { @buffer.land() }
 }
 
 // Sends the head for the next frame. Returns false if none is wanted, or there's no room for it.
 fn Cabinet.fetch(edit self, disc: Disc) -> Bool {
-  proved require @is_sound(disc)
+  proved require @is_sound(disc), @head.busy == 0
 
   claim @is_sound(disc)
+  claim if result { @buffer.arriving() is not none } else { self == old self }
+
+  // The read lasts as long as it takes to reach that frame's first sector and pass over them all.
+  claim if @buffer.arriving() is some(picture) {
+    first = disc.first_sector(picture.scene, picture.index)
+    @head.busy == (old @head).beats_until(disc.story.machine, first) + disc.end_of(picture) - first
+  }
 
   wanted = @wanted(disc) else return false
   sectors = disc.story.scenes[wanted.scene].frames[wanted.index].sectors

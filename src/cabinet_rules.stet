@@ -3,7 +3,12 @@ part of cabinet
 
 // True of a new cabinet, and kept by every step and press, so it holds throughout any game.
 pub spec fn Cabinet.is_sound(self, disc: Disc) -> Bool {
-  @follows_story(disc) and @follows_tour(disc) and @buffer.counts_true_sizes(disc.story)
+  @follows_story(disc)
+    and @follows_tour(disc)
+    and @buffer.counts_true_sizes(disc.story)
+    and if @buffer.arriving() is some(picture) {
+      @head.busy > 0 and @head.sector == disc.end_of(picture)
+    }
 }
 
 // The prompt is the one that the story gives for this point in the scene.
@@ -89,4 +94,26 @@ spec fn keeps_time(scene: Scene, before: Cabinet, event: Event, after: Cabinet) 
       had == 0 and scene.exit is :choice(choice) and after.prompt == :settled(choice.fallback)
     :cut | :ended => false
   }
+}
+
+// The disc turns by just one tick. A read that outlasts it leaves its frame on the way.
+spec fn head_takes_a_tick(machine: Machine, before: Cabinet, after: Cabinet) -> Bool {
+  beats = machine.sectors_per_tick
+  if after.head.angle != (before.head.angle + beats) % machine.sectors_per_turn { return false }
+  if before.head.busy <= beats {
+    return (after.buffer.arriving() is none) == (after.head.busy == 0)
+  }
+
+  after.head.busy == before.head.busy - beats
+    and after.buffer.current.landed() == before.buffer.current.landed()
+    and after.buffer.ahead == before.buffer.ahead
+}
+
+// The head stays as it is, and no frame arrives.
+spec fn takes_no_time(before: Cabinet, after: Cabinet) -> Bool {
+  was = before.buffer
+  now = after.buffer
+  after.head == before.head
+    and (now.current == was.current or now.current.frames == 0 or was.ahead.has(now.current))
+    and every run in now.ahead { was.ahead.has(run) }
 }

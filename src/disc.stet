@@ -49,6 +49,8 @@ pub spec fn Disc.end_of(self, picture: Picture) -> Int {
 }
 
 pub fn Disc.first_sector(self, scene: SceneId, index: Size) -> Size {
+  claim result == @start_of(Picture { scene, index })
+
   @layout.starts[scene] + @story.scenes[scene].frames[index].offset
 }
 
