@@ -96,6 +96,11 @@ pub fn Cabinet.step(edit self, disc: Disc) -> Event {
   // Once a scene has begun, the picture freezes only for a frame that hasn't arrived.
   claim if result is :frozen { @buffer.played == 0 or not (old @buffer).has_next_frame() }
 
+  // Any freeze, even before the first frame, waits for a part of the scene that's getting nearer.
+  claim if result is :frozen {
+    (old self).work_left() > 0 and makes_progress(old self, self)
+  }
+
   // No frame of the current scene is dropped before it has been shown.
   claim result is :cut or @buffer.current.landed() >= (old @buffer).current.landed()
 
@@ -166,6 +171,7 @@ fn Cabinet.run_head(edit self, disc: Disc) {
 
   claim @is_sound(disc) and head_takes_a_tick(disc.story.machine, old self, self)
   claim @buffer.current.landed() >= (old @buffer).current.landed()
+  claim if (old self).can_progress(disc) { makes_progress(old self, self) }
 
   machine = disc.story.machine
   var beats_left: Size = machine.sectors_per_tick
@@ -177,6 +183,10 @@ fn Cabinet.run_head(edit self, disc: Disc) {
       == (old @head.angle + machine.sectors_per_tick) % machine.sectors_per_turn
     invariant (self == old self and passed == 0)
       or (old @head.busy < machine.sectors_per_tick and @buffer.arriving() is not none)
+    invariant self == old self
+      or (old self).work_left() == 0
+      or @work_left() < (old self).work_left()
+    decreases (beats_left, Int(@head.busy == 0))
 
     beats_left -= @head.busy
     @pass_beats(disc, @head.busy)

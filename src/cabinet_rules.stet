@@ -117,3 +117,23 @@ spec fn takes_no_time(before: Cabinet, after: Cabinet) -> Bool {
     and (now.current == was.current or now.current.frames == 0 or was.ahead.has(now.current))
     and every run in now.ahead { was.ahead.has(run) }
 }
+
+// How many more times the head has to begin or end a read before all of the scene has arrived.
+pub spec fn Cabinet.work_left(self) -> Int {
+  2 * @buffer.length - @buffer.current.frames - @buffer.current.landed()
+}
+
+pub spec fn Cabinet.busy_beats(self) -> Int { @head.busy }
+
+// A read of the current scene has begun or ended, or else the head is nearer to being free.
+spec fn makes_progress(before: Cabinet, after: Cabinet) -> Bool {
+  after.work_left() < before.work_left()
+    or (after.work_left() == before.work_left() and after.busy_beats() < before.busy_beats())
+}
+
+// Some of the scene has yet to arrive, and the head isn't standing idle for want of room.
+spec fn Cabinet.can_progress(self, disc: Disc) -> Bool {
+  run = @buffer.current
+  missing = disc.story.scenes.get(run.scene)?.frames.get(run.landed()) else return false
+  @head.busy > 0 or @buffer.has_room(missing.sectors)
+}

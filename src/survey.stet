@@ -45,9 +45,13 @@ fn begin_scene(edit cabinet: Cabinet, disc: Disc) -> Size {
 
   claim cabinet.is_sound(disc)
 
+  // No freeze lasts for ever, wherever in a game it starts.
+  claim terminates
+
   var ticks: Size = 0
   while cabinet.step(disc) is :frozen {
     invariant cabinet.is_sound(disc)
+    decreases (cabinet.work_left(), cabinet.busy_beats())
 
     ticks += 1
   }
