@@ -17,7 +17,13 @@ pub data Trial { order: List<SceneId>, survey: Survey }
 pub data Outcome { scripted: Trial, best: Trial }
 
 fn try_order(story: Story, order: [SceneId]) -> Trial {
+  claim result.order == order and identical(result.survey, survey.run(Disc(story, order)))
+
   Trial { order, survey: survey.run(Disc(story, order)) }
+}
+
+spec fn is_true_trial(story: Story, trial: Trial) -> Bool {
+  try_order(story, trial.order) returns _ and identical(trial, try_order(story, trial.order))
 }
 
 pub fn keep_order(story: Story) -> Outcome {
@@ -28,6 +34,15 @@ pub fn keep_order(story: Story) -> Outcome {
 pub fn search(story: Story, effort: Int = default_effort) -> Outcome {
   // Arranging never makes things worse than the designer's own order.
   claim result.best.survey.total() <= result.scripted.survey.total()
+  claim result.scripted.order == range_list(0, story.scenes.size)
+
+  // Each survey is that of its own order.
+  claim identical(result.scripted.survey, survey.run(Disc(story, result.scripted.order)))
+  claim identical(result.best.survey, survey.run(Disc(story, result.best.order)))
+
+  // The designer's order is kept unless another is better.
+  claim result.best.order == result.scripted.order
+    or result.best.survey.total() < result.scripted.survey.total()
 
   orders = [
     story.script_order(),
@@ -51,8 +66,14 @@ fn least_frozen(trials: [Trial]) -> Trial {
 // Tries a few moves at a time, and takes the best unless it's worse. Taking one that's only as good
 // lets it cross the many plateaus that come from counting whole ticks.
 fn refine(story: Story, take start: Trial, effort: Int) -> Trial {
+  proved require is_true_trial(story, start)
+
+  claim is_true_trial(story, result)
+
   var best = start, rng = random.new(0), spent = 0
   for _ in 0..max_rounds {
+    invariant is_true_trial(story, best)
+
     if best.survey.total() == 0 or spent + moves_per_round * best.survey.steps > effort { break }
     sore = sore_branches(best.survey)
     orders = List.filled_by(moves_per_round, _ => propose(best.order, sore, edit rng))

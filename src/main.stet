@@ -8,6 +8,7 @@ import ./replay
 import ./report
 import ./script
 import ./story { Story }
+import ./survey
 
 // Lays out a branching cartoon on a spinning disc, and finds the pause at every branch.
 data Options {
@@ -26,6 +27,13 @@ fn read_story(file: cli.FileOrDash) -> Story {
 }
 
 fn run(options: Options) -> Text {
+  // A plan's figures are those of the layout that it prints, and of the story's own order.
+  claim before report.plan(disc, found, scripted) {
+    identical(found, survey.run(disc))
+      and identical(scripted, survey.run(Disc(disc.story, disc.story.script_order())))
+      and found.total() <= scripted.total()
+  }
+
   match options.command {
     :plan(file) => {
       story = read_story(file)

@@ -122,4 +122,8 @@ pub fn Story.breadth_first(self) -> List<SceneId> {
 
 pub fn Story.scene_sectors(self) -> List<Size> { @scenes.map(scene => scene.sectors()) }
 
-pub fn Story.script_order(self) -> List<SceneId> { List.filled_by(@scenes.size, id => id) }
+pub fn Story.script_order(self) -> List<SceneId> {
+  claim result == range_list(0, @scenes.size)
+
+  List.filled_by(@scenes.size, id => id)
+}
