@@ -4,7 +4,7 @@ import ./samples { small_story }
 
 // The timeline's rows, without its heading or its padding.
 fn rows_of(disc: Disc, moves: [Move]) -> List<Text> {
-  play(disc, moves).lines()[1..].map(line => line.words().list().join(" "))
+  samples.unpadded_lines(play(disc, moves))[1..]
 }
 
 fn game(buffer_sectors: Int, scenes: Str, moves: Str) -> Text {

@@ -1,4 +1,4 @@
-// Stories for the other tests.
+// Stories and helpers for the other tests.
 import random
 import ./script
 import ./story { Story }
@@ -18,13 +18,9 @@ pub fn small_story(buffer_sectors: Int, scenes: Str) -> Story {
     """)
 }
 
-pub fn random_story(seed: Int, max_scenes: Int = 5) -> Story {
-  script.parse(random_script(seed, max_scenes))
-}
-
 // A small story on a small machine, so that full buffers, freezes and loops are all common. Few of
 // its times are whole ticks and few of its frames are whole sectors, so a slip in rounding shows.
-pub fn random_script(seed: Int, max_scenes: Int = 5) -> Text {
+pub fn random_story(seed: Int, max_scenes: Int = 5) -> Story {
   var rng = random.new(seed)
   fastest = if rng.below(4) == 0 { 1000 } else { 60 }
   frame_rate = pick(edit rng, 1, fastest)
@@ -61,13 +57,18 @@ pub fn random_script(seed: Int, max_scenes: Int = 5) -> Text {
     text.add("then s{fallback}\n")
   }
 
-  text
+  script.parse(text)
 }
 
 pub fn random_order(story: Story, seed: Int) -> List<Size> {
   var order = story.script_order(), rng = random.new(seed)
   rng.shuffle(edit order)
   order
+}
+
+// The lines of a table, with one space between its columns.
+pub fn unpadded_lines(text: Str) -> List<Text> {
+  text.lines().map(line => line.words().list().join(" "))
 }
 
 fn pick(edit rng: random.Rng, low: Int, high: Int) -> Int { low + rng.below(high - low + 1) }

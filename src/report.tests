@@ -1,0 +1,69 @@
+import ./exhaustive { plain_survey }
+import ./samples
+
+fn range(low: Int, high: Int) -> Text {
+  if low < high { "{low}-{high}" } else { "{high}" }
+}
+
+// The plan's lines without their padding, worked out from the frames and by trying every game.
+fn plain_plan(disc: Disc, scripted: Disc) -> List<Text> {
+  scenes = disc.story.scenes
+  turn = disc.story.machine.sectors_per_turn
+  found = plain_survey(disc)
+  var lines: List<Text> = ["scene frames sectors tracks stall ms"], first = 0
+  for id in disc.layout.order {
+    last = first + scenes[id].frames.sum(frame => Int(frame.sectors)) - 1
+    place = "{range(first, last)} {range(first / turn, last / turn)}"
+    frames = range(1, scenes[id].frames.size)
+    lines.push("{scenes[id].name} {frames} {place} {ms(disc, found.stalls[id])}")
+    first = last + 1
+  }
+
+  lines += ["", "from on to pause ms"]
+  for from, scene in scenes {
+    match scene.exit {
+      :ending => {}
+      :then(to) => lines.push(branch_line(disc, found, from, "(always)", to))
+      :choice(choice) => {
+        for button in choice.buttons {
+          lines.push(branch_line(disc, found, from, button.name, button.scene))
+        }
+
+        lines.push(branch_line(disc, found, from, "(timeout)", choice.fallback))
+      }
+    }
+  }
+
+  lines + [
+    "",
+    "The first picture takes {ms(disc, found.start_up)} ms.",
+    "The longest pauses and stalls add up to {total_ms(disc, found)} ms.",
+    "In the story's own order, they add up to {total_ms(disc, plain_survey(scripted))} ms.",
+  ]
+}
+
+fn branch_line(disc: Disc, found: Survey, from: SceneId, label: Str, to: SceneId) -> Text {
+  pause = found.pauses[Branch { from, to }]
+  times = range(ms(disc, pause.shortest), ms(disc, pause.longest))
+  "{disc.story.scenes[from].name} {label} {disc.story.scenes[to].name} {times}"
+}
+
+fn ms(disc: Disc, ticks: Int) -> Int {
+  rate = disc.story.machine.frame_rate
+  (ticks * 1000 + rate - 1) / rate
+}
+
+fn total_ms(disc: Disc, found: Survey) -> Int {
+  var ticks = 0
+  for _, pause in found.pauses { ticks += pause.longest }
+  for stall in found.stalls { ticks += stall }
+  ms(disc, ticks)
+}
+
+test "every printed figure is what trying every game finds" (seed: u32) {
+  story = samples.random_story(seed)
+  disc = Disc(story, samples.random_order(story, seed))
+  scripted = Disc(story, story.script_order())
+  printed = plan(disc, survey.run(disc), survey.run(scripted))
+  expect samples.unpadded_lines(printed) == plain_plan(disc, scripted)
+}
