@@ -1,3 +1,4 @@
+import ./samples { small_story }
 import ./script
 
 // A tick is 4 beats, a turn is 8, and the head crosses a track in 1. Each scene fills 10 tracks.
@@ -37,9 +38,36 @@ test "a lead-in lasts as long as the head may take to come back" {
 
 test "the head visits the nearest branch first" {
   expect first_tour(crossroads(100), [1, 3, 0, 2]).map(stop => stop.0) == [2, 3, 1]
+
+  // West and east are equally far from the scene's start, but the head sets off from its end.
+  expect first_tour(crossroads(100), [1, 0, 2, 3]).map(stop => stop.0) == [2, 3, 1]
 }
 
 test "a small buffer is shared, and each branch gets at least a frame" {
   expect first_tour(crossroads(24), [0, 1, 2, 3]) == [(1, 4), (2, 4), (3, 40)]
   expect first_tour(crossroads(2), [0, 1, 2, 3]) == [(1, 1), (2, 1), (3, 40)]
+}
+
+const three_ways = "scene a;frames 1 2;choice at 1 for 100 ms;on x b;on y c;then d;"
+
+test "each later stop is the nearest to the one before it" {
+  // The scene ends at sector 20. Then b is at 10, c at 0 and d at 35.
+  branches = "scene b;frames 1 8;scene c;frames 1 10;scene d;frames 1 1;then e;scene e;frames 1 15"
+  story = small_story(24, three_ways + branches)
+  expect first_tour(story, [2, 1, 0, 4, 3]).map(stop => stop.0) == [1, 2, 3]
+}
+
+test "the room that a short branch doesn't need goes to the rest" {
+  // b leaves 23 sectors, so c's share is 11 and not 8.
+  branches = "scene b;frames 1 1;scene c;frames 1-80 1;scene d;frames 1 1"
+  story = small_story(24, three_ways + branches)
+  expect first_tour(story, [0, 1, 2, 3]) == [(1, 1), (2, 11), (3, 1)]
+}
+
+test "a lead-in is longer when a large frame is on its way" {
+  // Coming back to b takes 16 beats of seek and 16 of turning. Nine small frames would cover that,
+  // but then the 11th would be late.
+  branches = "scene b;frames 1-10 1;frames 11 20;frames 12 1;scene c;frames 1 1;scene d;frames 1 1"
+  story = small_story(120, three_ways + branches)
+  expect first_tour(story, [0, 1, 2, 3])[0] == (1, 11)
 }

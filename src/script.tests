@@ -63,6 +63,11 @@ test "sizes and reaction times are rounded up, on the default machine" {
   expect scene.exit is :choice(choice) and choice.ticks == 24
 }
 
+test "each line of frames begins with the first of its own sizes" {
+  story = parse("sector_bytes 1\nscene a\nframes 1 9\nframes 2-4 1 2")
+  expect story.scenes[0].frames.map(frame => frame.sectors) == [9, 1, 2, 1]
+}
+
 test "Windows line endings and a byte-order mark make no difference" {
   expect parse("\u{feff}" + every_part.replace("\n", "\r\n")) == parse(every_part)
 }
