@@ -86,7 +86,8 @@ pub fn Cabinet.step(edit self, disc: Disc) -> Event {
     takes_no_time(old self, self)
   }
 
-  // Every read goes through these two methods, so their claims cover one within a tick too.
+  // Every read goes through these two methods, so their claims also cover a read that begins and
+  // ends within the tick.
   claim never uses Buffer.load except [Cabinet.fetch]
   claim never uses Buffer.load_ahead except [Cabinet.fetch]
   claim never uses Head.begin_read except [Cabinet.fetch]
@@ -178,14 +179,13 @@ fn Cabinet.run_head(edit self, disc: Disc) {
   while @head.busy < beats_left {
     spec passed = machine.sectors_per_tick - beats_left
 
-    invariant @is_sound(disc) and passed >= 0
+    // The beats that are left make up just one tick.
     invariant (@head.angle + beats_left) % machine.sectors_per_turn
       == (old @head.angle + machine.sectors_per_tick) % machine.sectors_per_turn
+
+    // After the first time round, a new read is always under way.
     invariant (self == old self and passed == 0)
       or (old @head.busy < machine.sectors_per_tick and @buffer.arriving() is not none)
-    invariant self == old self
-      or (old self).work_left() == 0
-      or @work_left() < (old self).work_left()
     decreases (beats_left, Int(@head.busy == 0))
 
     beats_left -= @head.busy

@@ -64,8 +64,9 @@ pub proof fn frames_never_overlap(story: Story, order: [SceneId], a: Picture, b:
     disc.end_of(a) <= disc.start_of(b) or disc.end_of(b) <= disc.start_of(a)
   }
 
+  // The layout keeps the scenes apart, so it's enough that each frame lies inside its own.
   frames_ascend(story.scenes[a.scene].frames, story.machine)
-  frames_ascend(story.scenes[b.scene].frames, story.machine)
+  frames_ascend(story.scenes[b.scene].frames, story.machine)  // The same goes for the other.
 }
 
 // The branches share the buffer equally, and what one doesn't need goes to the rest.

@@ -33,9 +33,6 @@ pub fn Layout.new(sizes: [Size], take order: List<SceneId>) -> Layout {
   for done, scene in order {
     invariant next == if done == 0 { 0 } else { starts[order[done - 1]] + sizes[order[done - 1]] }
     invariant every at in 0..done { order[at] < sizes.size and is_placed[order[at]] }
-    invariant every at in 0..done {
-      starts[order[at]] == if at == 0 { 0 } else { starts[order[at - 1]] + sizes[order[at - 1]] }
-    }
 
     invariant every a in 0..sizes.size {
       if is_placed[a] { starts[a] + sizes[a] <= next }

@@ -34,7 +34,6 @@ pub fn play(disc: Disc, moves: [Move]) -> Text fails BadMove {
   var cabinet = Cabinet(disc), log = Timeline { disc }, used = 0
   var reaction: Reaction? = none, since_last_choice = Set.of([SceneId(0)])
   loop {
-    invariant cabinet.is_sound(disc)
     invariant reaction is none or last react returned latest and latest == reaction
 
     scene = disc.story.scenes[cabinet.scene()]

@@ -50,7 +50,6 @@ fn begin_scene(edit cabinet: Cabinet, disc: Disc) -> Size {
 
   var ticks: Size = 0
   while cabinet.step(disc) is :frozen {
-    invariant cabinet.is_sound(disc)
     decreases (cabinet.work_left(), cabinet.busy_beats())
 
     ticks += 1
