@@ -75,3 +75,22 @@ test "reading ahead hides a seek, if the buffer has room for it" {
   expect film(small_story(48, scenes), 1).contains("a24 / b1 b2 b3 b4 b5 b6 b7 b8 b9 b10 b11 b12")
   expect film(small_story(2, scenes)).contains("a24 ! / . . . . ")
 }
+
+// Plays on without pressing, until the player's time is up or the game is over.
+fn wait_out(edit cabinet: Cabinet, disc: Disc) {
+  while cabinet.prompt is not :open(0) and cabinet.step(disc) is not :ended {}
+}
+
+test "a large first frame in the last branch is read ahead too" {
+  // The three first frames take 12 of the 24 sectors.
+  story = small_story(
+    24,
+    "scene a;frames 1 1;choice at 1 for 20000 ms;on x b;on y c;then d;"
+      + "scene b;frames 1-80 1;scene c;frames 1-80 1;scene d;frames 1 10",
+  )
+
+  disc = Disc(story, story.script_order())
+  var cabinet = Cabinet(disc)
+  wait_out(edit cabinet, disc)
+  expect cabinet.buffer.ahead.map(run => run.scene) == [1, 2, 3]
+}
