@@ -1,3 +1,4 @@
+import random
 import ./samples { small_story }
 import ./story { Story }
 
@@ -76,9 +77,16 @@ test "reading ahead hides a seek, if the buffer has room for it" {
   expect film(small_story(2, scenes)).contains("a24 ! / . . . . ")
 }
 
-// Plays on without pressing, until the player's time is up or the game is over.
-fn wait_out(edit cabinet: Cabinet, disc: Disc) {
-  while cabinet.prompt is not :open(0) and cabinet.step(disc) is not :ended {}
+// Plays on without pressing, until the player's time is up. Returns false if no choice comes.
+fn wait_out(edit cabinet: Cabinet, disc: Disc) -> Bool {
+  var cuts = 0
+  while cabinet.prompt is not :open(0) {
+    event = cabinet.step(disc)
+    if event is :cut { cuts += 1 }
+    if event is :ended or cuts > disc.story.scenes.size { return false }
+  }
+
+  true
 }
 
 test "a large first frame in the last branch is read ahead too" {
@@ -91,6 +99,24 @@ test "a large first frame in the last branch is read ahead too" {
 
   disc = Disc(story, story.script_order())
   var cabinet = Cabinet(disc)
-  wait_out(edit cabinet, disc)
+  expect wait_out(edit cabinet, disc)
   expect cabinet.buffer.ahead.map(run => run.scene) == [1, 2, 3]
+}
+
+test "given time, the start of every branch is read, if they can all fit" (seed: u32) {
+  story = samples.with_longer_choices(samples.random_story(seed, 9), 3000)
+  disc = Disc(story, samples.random_order(story, seed))
+  var cabinet = Cabinet(disc), player = random.new(seed)
+  for _ in 0..8 {
+    if not wait_out(edit cabinet, disc) { return }
+    scene = story.scenes[cabinet.scene()]
+    first_frames = scene.branches().sum(next => Int(story.scenes[next].frames[0].sectors))
+    if first_frames <= story.machine.buffer_sectors {
+      begun = cabinet.buffer.ahead.filter(run => run.landed() > 0).map(run => run.scene)
+      expect begun.sorted() == scene.branches().sorted()
+    }
+
+    :choice(choice) = scene.exit else panic("only a choice opens a prompt")
+    cabinet.press(disc, player.below(choice.buttons.size))
+  }
 }

@@ -60,6 +60,16 @@ pub fn random_story(seed: Int, max_scenes: Int = 5) -> Story {
   script.parse(text)
 }
 
+// The same story, with that many more ticks for each choice.
+pub fn with_longer_choices(story: Story, ticks: Size) -> Story {
+  var scenes = copy story.scenes
+  for edit scene in scenes {
+    if edit scene.exit is :choice(choice) { choice.ticks += ticks }
+  }
+
+  Story(story.machine, scenes)
+}
+
 pub fn random_order(story: Story, seed: Int) -> List<Size> {
   var order = story.script_order(), rng = random.new(seed)
   rng.shuffle(edit order)
