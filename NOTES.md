@@ -23,6 +23,7 @@ SPEC.md is a short brief. These readings were chosen without the owner.
 - A frame takes its room from when the head sets off for it until it goes on screen. The screen's own copy isn't counted.
 - A scene begins only when the rest of it would arrive in time, or when the buffer is too full for waiting to help.
 - Once the current scene is all read, the head visits its branches, nearest first, and reads enough of each to cover the trip back, within its share of the buffer. After a press it reads only the chosen one. It looks no further than the next scene.
+- Room is kept for every branch's first frame, and they share the rest of the buffer equally. If the first frames can't all fit, they share all of it, and the head stops at the first frame that has no room.
 - The head finishes a read that it has begun, even for a branch that has just been ruled out.
 - A layout is judged by the total of each branch's longest pause and each scene's longest stall. Buttons of one choice that lead to the same scene are one branch. The wait for the first picture isn't counted.
 - The story's own order is kept unless a better one is found, and the same story always gets the same layout.

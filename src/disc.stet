@@ -69,12 +69,14 @@ pub proof fn frames_never_overlap(story: Story, order: [SceneId], a: Picture, b:
   frames_ascend(story.scenes[b.scene].frames, story.machine)  // The same goes for the other.
 }
 
-// The branches share the buffer equally, and what one doesn't need goes to the rest.
+// Each branch has room kept for its first frame. They share the rest of the buffer equally, and
+// what one doesn't need goes to those after it.
 fn plan_tour(story: Story, layout: Layout, id: SceneId) -> List<LeadIn> {
   claim visits_each_branch(result, story.scenes[id])
 
   stops = nearest_first(story, layout, id)
-  var tour = List<LeadIn>(), room: Size = story.machine.buffer_sectors
+  kept = room_to_keep(story, stops)
+  var tour = List<LeadIn>(), spare = story.machine.buffer_sectors - kept.sum()
   for at, scene in stops {
     invariant tour.size == at
     invariant every i in 0..at { tour[i].scene == stops[i] and tour[i].frames > 0 }
@@ -92,7 +94,7 @@ fn plan_tour(story: Story, layout: Layout, id: SceneId) -> List<LeadIn> {
 
     // On its way back it may have a read to finish, and then the sector may have just gone by.
     detour = seek + 2 * story.machine.sectors_per_turn
-    share = room / (stops.size - at)
+    share = kept[at] + spare / (stops.size - at)
     var count = 1, sectors: Size = frames[0].sectors
     while count < frames.size
         and count * story.machine.sectors_per_tick < detour + frames[count].notice
@@ -102,10 +104,16 @@ fn plan_tour(story: Story, layout: Layout, id: SceneId) -> List<LeadIn> {
     }
 
     tour.push(LeadIn { scene, frames: count })
-    room = max(room - sectors, 0)  // A first frame is read even if it's more than its share.
+    spare = max(spare + kept[at] - sectors, 0)  // A first frame may be more than its share.
   }
 
   tour
+}
+
+// The size of each one's first frame, or nothing for any if those can't all fit.
+fn room_to_keep(story: Story, branches: [SceneId]) -> List<Int> {
+  sizes = branches.map(scene => Int(story.scenes[scene].frames[0].sectors))
+  if sizes.sum() <= story.machine.buffer_sectors { sizes } else { branches.map(_ => 0) }
 }
 
 // From the end of the scene, the head always goes to the nearest branch that it hasn't visited.

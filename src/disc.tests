@@ -64,6 +64,18 @@ test "the room that a short branch doesn't need goes to the rest" {
   expect first_tour(story, [0, 1, 2, 3]) == [(1, 1), (2, 11), (3, 1)]
 }
 
+test "room is kept for the first frames, unless they can't all fit" {
+  branches = "scene b;frames 1-80 1;scene c;frames 1-80 1;scene d;frames 1 "
+
+  // They leave 12 sectors, so each gets 4 more.
+  expect first_tour(small_story(24, three_ways + branches + "10"), [0, 1, 2, 3])
+    == [(1, 5), (2, 5), (3, 1)]
+  expect first_tour(small_story(24, three_ways + branches + "22"), [0, 1, 2, 3])
+    == [(1, 1), (2, 1), (3, 1)]
+  expect first_tour(small_story(24, three_ways + branches + "23"), [0, 1, 2, 3])
+    == [(1, 8), (2, 8), (3, 1)]
+}
+
 test "a lead-in is longer when a large frame is on its way" {
   // Coming back to b takes 16 beats of seek and 16 of turning. Nine small frames would cover that,
   // but then the 11th would be late.

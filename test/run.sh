@@ -6,7 +6,7 @@ story=$(dirname "$0")/../examples/teapot.story
 
 "$PROGRAM" plan "$story" --keep-order > out
 grep -Eq '^great_hall +1-300 +1620-3944 +50-123 +0$' out
-grep -Eq '^drawbridge +jump +great_hall +84-917$' out
+grep -Eq '^drawbridge +jump +great_hall +84-875$' out
 
 "$PROGRAM" plan "$story" > out
 grep -q 'stalls add up to 0 ms' out
