@@ -35,3 +35,10 @@ test "for some tiny stories, it finds the best of all the orders" {
     expect search(story, effort: 300_000).best.survey.total() == least.survey.total()
   }
 }
+
+// A story has no other way to say that the player can take as long as they like.
+test "a choice that lasts an hour doesn't spoil the example's layout" {
+  set_time_limit(120s)
+  outcome = search(script.parse(teapot.replace("for 3000 ms", "for 3600000 ms")))
+  expect outcome.best.survey.total() == 0
+}
