@@ -20,3 +20,19 @@ test "it does so for the example too" {
   disc = Disc(story, story.script_order())
   expect Survey { ..run(disc), steps: 0 } == plain_survey(disc)
 }
+
+test "it does so when the last picture is held for several turns of the disc" (seed: u32) {
+  story = samples.with_longer_choices(samples.random_story(seed, 3), 20 + seed % 30)
+  disc = Disc(story, samples.random_order(story, seed))
+  expect Survey { ..run(disc), steps: 0 } == plain_survey(disc)
+}
+
+test "once the head has nothing left to read, a longer choice is no more work" (seed: u32) {
+  // That's time for any tour, and a whole number of turns of any drawn disc.
+  ticks = 2520
+  story = samples.random_story(seed)
+  order = samples.random_order(story, seed)
+  long = samples.with_longer_choices(story, ticks)
+  longer = samples.with_longer_choices(story, 2 * ticks)
+  expect run(Disc(longer, order)) == run(Disc(long, order))
+}
