@@ -66,6 +66,22 @@ pub fn Cabinet.press(edit self, disc: Disc, button: Size) {
   @settle(choice.buttons[button].scene)
 }
 
+// If it has come round to an earlier moment with nothing changed but the timer, it would go round
+// the same way until the time is up. This takes all the whole rounds off the timer.
+pub fn Cabinet.skip_rounds(edit self, disc: Disc, earlier: Cabinet) {
+  proved require @is_sound(disc)
+
+  claim @is_sound(disc) and @buffer == old @buffer and @head == old @head
+
+  if @buffer == earlier.buffer
+      and @head == earlier.head
+      and earlier.prompt is :open(had)
+      and @prompt is :open(left)
+      and left < had {
+    @prompt = :open(left % (had - left))
+  }
+}
+
 fn Cabinet.settle(edit self, next: SceneId) {
   @prompt = :settled(next)
   @buffer.keep_only(next)

@@ -31,6 +31,9 @@ pub fn play(disc: Disc, moves: [Move]) -> Text fails BadMove {
     last react returned some(due) and due.button == button
   }
 
+  // A player gets every tick of a choice. Only a survey may skip some.
+  claim never uses Cabinet.skip_rounds
+
   var cabinet = Cabinet(disc), log = Timeline { disc }, used = 0
   var reaction: Reaction? = none, since_last_choice = Set.of([SceneId(0)])
   loop {

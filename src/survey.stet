@@ -75,6 +75,7 @@ fn Search.play_scene(edit self, disc: Disc, take start: Cabinet, stalled_before:
   claim @is_sound(disc)
 
   var cabinet = start, stalled = stalled_before
+  var at_rest: Cabinet? = none  // as it was when a hold last changed the buffer
   from = cabinet.scene()
   loop {
     invariant @is_sound(disc) and cabinet.is_sound(disc)
@@ -95,7 +96,15 @@ fn Search.play_scene(edit self, disc: Disc, take start: Cabinet, stalled_before:
         stalled += 1
         @found.stalls[from] = max(@found.stalls[from], stalled)
       }
-      :held | :timed_out => {}
+      :held => {
+        // Once the head is idle, only the disc's angle changes, so the presses begin to repeat.
+        if at_rest is some(earlier) and earlier.buffer == cabinet.buffer {
+          cabinet.skip_rounds(disc, earlier)
+        } else {
+          at_rest = copy cabinet
+        }
+      }
+      :timed_out => {}
       :cut => break
       :ended => return
     }
