@@ -107,6 +107,7 @@ fn plan_tour(story: Story, layout: Layout, id: SceneId) -> List<LeadIn> {
     spare = max(spare + kept[at] - sectors, 0)  // A first frame may be more than its share.
   }
 
+  prove tour.map(lead => lead.scene) == stops
   tour
 }
 
