@@ -93,6 +93,7 @@ fn plan_tour(story: Story, layout: Layout, id: SceneId) -> List<LeadIn> {
     }
 
     // On its way back it may have a read to finish, and then the sector may have just gone by.
+    // That's a usual trip and not the worst, since a longer lead-in delays the later stops.
     detour = seek + 2 * story.machine.sectors_per_turn
     share = kept[at] + spare / (stops.size - at)
     var count = 1, sectors: Size = frames[0].sectors
