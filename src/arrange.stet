@@ -4,8 +4,8 @@ import parallel
 import random
 import ./disc { Disc }
 import ./draft
-import ./story { Story, SceneId }
-import ./survey { Survey, Branch }
+import ./story { Story, SceneId, Branch }
+import ./survey { Survey }
 
 // The search stops after about this many of the cabinet's steps, which is a second or two.
 const default_effort = 100_000_000

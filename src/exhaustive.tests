@@ -1,8 +1,8 @@
 // A slow and plain survey, to check the real one and the printed plan against.
 import ./cabinet { Cabinet }
 import ./disc { Disc }
-import ./story { SceneId }
-import ./survey { Survey, Branch, Pause }
+import ./story { SceneId, Branch }
+import ./survey { Survey, Pause }
 
 // A cabinet, with what a player with a stopwatch would know.
 data Watched { cabinet: Cabinet, came_from: SceneId?, has_begun: Bool, frozen: Size }

@@ -13,6 +13,7 @@ pub const max_travel_seconds = 10_000_000_000
 pub type Rate = Int where 1 <= it <= max_rate
 pub type Amount = Int where 1 <= it <= max_amount
 pub type Delay = Int where 0 <= it <= max_delay
+pub type LimitMs = Int where 0 <= it <= max_amount
 
 pub data Machine {
   frame_rate: Rate = 24,

@@ -1,8 +1,8 @@
 // The tables that `plan` prints.
 import unicode
 import ./disc { Disc }
-import ./story { Scene, SceneId }
-import ./survey { Survey, Branch }
+import ./story { Scene, SceneId, Branch }
+import ./survey { Survey }
 
 // `scripted` is the survey of the scenes in the story's own order.
 pub fn plan(disc: Disc, survey: Survey, scripted: Survey) -> Text {

@@ -67,7 +67,7 @@ pub fn with_longer_choices(story: Story, ticks: Size) -> Story {
     if edit scene.exit is :choice(choice) { choice.ticks += ticks }
   }
 
-  Story(story.machine, scenes)
+  Story(story.machine, scenes, story.limits)
 }
 
 pub fn random_order(story: Story, seed: Int) -> List<Size> {

@@ -1,8 +1,12 @@
 // Reads a story file. README.md describes the format.
 import ./machine {
-  Machine, Amount, Delay, Rate, max_amount, max_delay, max_rate, max_travel_seconds, rounds_up,
+  Machine, Amount, Delay, LimitMs, Rate, max_amount, max_delay, max_rate, max_travel_seconds,
+  rounds_up,
 }
-import ./story { Story, Scene, SceneId, Frame, Exit, Choice, Button, are_packed, is_playable }
+import ./story {
+  Story, Scene, SceneId, Frame, Exit, Choice, Button, Branch, Limit, Limits, are_packed,
+  is_playable,
+}
 
 // One short line can name any number of frames, so a slip of the finger could fill the memory.
 const max_frames = 10_000_000
@@ -28,6 +32,7 @@ fn Line.whole_number(self, word: Str, low: Int, high: Int) -> Int {
 fn Line.rate(self, word: Str) -> Rate { @whole_number(word, 1, max_rate) }
 fn Line.amount(self, word: Str) -> Amount { @whole_number(word, 1, max_amount) }
 fn Line.delay(self, word: Str) -> Delay { @whole_number(word, 0, max_delay) }
+fn Line.limit(self, word: Str) -> LimitMs { @whole_number(word, 0, max_amount) }
 fn Line.frame_number(self, word: Str) -> Size { @whole_number(word, 0, max_amount) }
 
 fn Line.name(self, word: Str) -> Text {
@@ -39,26 +44,46 @@ fn Line.name(self, word: Str) -> Text {
   fail @mistake("'{word}' can't be a name: use a-z, A-Z, 0-9, _ and, after the first, -")
 }
 
+// The words of an `on` or `then` line, without its limit. A button or a scene may be called
+// `within`, so that word only counts after the scene's name.
+fn Line.route(self) -> [Str] {
+  size = if @words[0] == "on" { 3 } else { 2 }
+  if @words.get(size) == "within" { @words[..size] } else { @words[..] }
+}
+
+fn Line.own_limit(self) -> LimitMs? {
+  match @words[@route().size..] {
+    [] => none
+    [_, time, "ms"] => @limit(time)
+    else => fail @mistake("expected 'within TIME ms'")
+  }
+}
+
 pub fn parse(source: [u8]) -> Story fails Mistake {
   lines = split_lines(source)
   starts = List.filled_by(lines.size, at => at).filter(at => lines[at].words[0] == "scene")
   if starts.is_empty() { fail Mistake { line: 1, message: "the story has no scenes" } }
 
-  var reader = Reader {
-    machine: read_settings(lines[..starts[0]]),
-    ids: number_scenes(starts.map(at => lines[at])),
-  }
+  settings = read_settings(lines[..starts[0]])
+  var reader = Reader { machine: settings.machine, ids: number_scenes(starts.map(at => lines[at])) }
 
-  var scenes = List<Scene>(), sectors: Size = 0
+  var scenes = List<Scene>(), limits = List<Limit>(), sectors: Size = 0
   for id, start in starts {
-    scenes.push(reader.read_scene(lines[start..(starts.get(id + 1) else lines.size)]))
+    scene_lines = lines[start..(starts.get(id + 1) else lines.size)]
+    scenes.push(reader.read_scene(scene_lines))
+    limits += reader.read_pause_limits(scene_lines, id, settings.max_pause_ms)
     sectors += scenes[id].sectors()
     if not reader.machine.can_cross(sectors) {
       fail lines[start].mistake("crossing the disc would take over {max_travel_seconds} seconds")
     }
   }
 
-  story = Story(reader.machine, scenes)
+  if settings.max_stall_ms is some(ms) {
+    for id in 0..scenes.size { limits.push(Limit { freeze: :stall(id), ms }) }
+  }
+
+  are_set = not limits.is_empty() or settings.max_pause_ms is not none
+  story = Story(reader.machine, scenes, Limits { all: limits, are_set })
   reachable = Set.of(story.breadth_first())
   for id, scene in story.scenes {
     if not reachable.has(id) {
@@ -81,18 +106,22 @@ fn split_lines(source: [u8]) -> List<Line> {
   lines
 }
 
-fn read_settings(lines: [Line]) -> Machine {
-  var settings = Machine {}, seen = Set<Text>()
+data Settings { machine: Machine, max_pause_ms: LimitMs? = none, max_stall_ms: LimitMs? = none }
+
+fn read_settings(lines: [Line]) -> Settings {
+  var settings = Settings { machine: Machine {} }, seen = Set<Text>()
   for line in lines {
     [name, value] = line.words[..] else fail line.mistake("expected a setting, or 'scene NAME'")
     match name {
-      "frame_rate" => settings.frame_rate = line.rate(value)
-      "sector_bytes" => settings.sector_bytes = line.amount(value)
-      "sectors_per_turn" => settings.sectors_per_turn = line.rate(value)
-      "sectors_per_tick" => settings.sectors_per_tick = line.rate(value)
-      "settle_ms" => settings.settle_ms = line.delay(value)
-      "track_us" => settings.track_us = line.delay(value)
-      "buffer_sectors" => settings.buffer_sectors = line.amount(value)
+      "frame_rate" => settings.machine.frame_rate = line.rate(value)
+      "sector_bytes" => settings.machine.sector_bytes = line.amount(value)
+      "sectors_per_turn" => settings.machine.sectors_per_turn = line.rate(value)
+      "sectors_per_tick" => settings.machine.sectors_per_tick = line.rate(value)
+      "settle_ms" => settings.machine.settle_ms = line.delay(value)
+      "track_us" => settings.machine.track_us = line.delay(value)
+      "buffer_sectors" => settings.machine.buffer_sectors = line.amount(value)
+      "max_pause_ms" => settings.max_pause_ms = line.limit(value)
+      "max_stall_ms" => settings.max_stall_ms = line.limit(value)
       else => fail line.mistake("there's no setting called '{name}'")
     }
 
@@ -201,7 +230,7 @@ fn Reader.read_choice(self, lines: [Line], scene: Scene) -> Choice {
       return Choice { cue, ticks, buttons, fallback: @read_then(lines[at..]) }
     }
 
-    ["on", name, target] = line.words[..] else fail line.mistake("expected 'on BUTTON SCENE'")
+    ["on", name, target] = line.route() else fail line.mistake("expected 'on BUTTON SCENE'")
     if name == no_press { fail line.mistake("a button can't be called '{no_press}'") }
     if not names.add(name) {
       fail line.mistake("this choice already has a button '{name}'")
@@ -215,9 +244,31 @@ fn Reader.read_choice(self, lines: [Line], scene: Scene) -> Choice {
 
 // This has to be the scene's last line.
 fn Reader.read_then(self, lines: [Line]) -> SceneId {
-  [_, target] = lines[0].words[..] else fail lines[0].mistake("expected 'then SCENE'")
+  [_, target] = lines[0].route() else fail lines[0].mistake("expected 'then SCENE'")
   if lines.get(1) is some(extra) { fail extra.mistake("only a new scene can follow 'then'") }
   @find_scene(lines[0], target)
+}
+
+// The lines of a scene that lead to the same scene are one branch, with the tightest of their
+// limits. A line that has no limit still gives its branch a place in the order.
+fn Reader.read_pause_limits(
+  self,
+  lines: [Line],
+  from: SceneId,
+  max_pause_ms: LimitMs?,
+) -> List<Limit> {
+  var by_target = Map<SceneId, List<LimitMs>>()
+  for line in lines {
+    if line.words[0] is not "on" | "then" { continue }
+    route = line.route()
+    edit times = by_target.get_or_insert(@find_scene(line, route[route.size - 1]), [])
+    if (line.own_limit() else max_pause_ms) is some(ms) { times.push(ms) }
+  }
+
+  by_target.filter_map((to, times) => Limit {
+    freeze: :pause(Branch { from, to }),
+    ms: try times.min(),
+  })
 }
 
 fn Reader.find_scene(self, line: Line, name: Str) -> SceneId {

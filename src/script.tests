@@ -133,3 +133,66 @@ test "mistakes in the way out of a scene" {
   expect exit_complaint("choice at 9 for 5 ms;on x a;on x a")
     == "5: this choice already has a button 'x'"
 }
+
+fn limits_of(lines: Str) -> Limits { parse(lines.replace(";", "\n")).limits }
+
+fn pause_limit(from: SceneId, to: SceneId, ms: LimitMs) -> Limit {
+  Limit { freeze: :pause(Branch { from, to }), ms }
+}
+
+const asking = "scene a;frames 1 1;choice at 1 for 5 ms"
+
+test "a line's own limit replaces max_pause_ms, and max_stall_ms covers every scene" {
+  limits = limits_of(
+    "max_stall_ms 0;max_pause_ms 50;{asking};on x a within 1000000000 ms;then b;"
+      + "scene b;frames 1 1;then a within 0 ms"
+  )
+  expect limits.all == [
+    pause_limit(0, 0, 1_000_000_000),
+    pause_limit(0, 1, 50),
+    pause_limit(1, 0, 0),
+    Limit { freeze: :stall(0), ms: 0 },
+    Limit { freeze: :stall(1), ms: 0 },
+  ]
+}
+
+test "a branch takes the tightest of its lines' limits" {
+  lines = "{asking};on x a within 90 ms;on y a within 70 ms;on z a;then a within 80 ms"
+  expect limits_of(lines).all == [pause_limit(0, 0, 70)]
+  expect limits_of("max_pause_ms 75;{lines}").all == [pause_limit(0, 0, 70)]
+  expect limits_of("max_pause_ms 60;{lines}").all == [pause_limit(0, 0, 60)]
+}
+
+test "a branch's place is that of its first line, even one with no limit" {
+  expect limits_of("{asking};on x b;on y a within 1 ms;then b within 2 ms;scene b;frames 1 1").all
+    == [pause_limit(0, 1, 2), pause_limit(0, 0, 1)]
+}
+
+test "a story has limits only if it writes one" {
+  expect limits_of("{asking};on x a;then a") == Limits { all: [], are_set: false }
+  expect limits_of("{asking};on x a;then a within 1 ms").are_set
+  expect limits_of("{each("max_pause_ms", "max_stall_ms")} 1;scene a;frames 1 1").are_set
+}
+
+test "a button or a scene can still be called within" {
+  lines = "scene within;frames 1 1;choice at 1 for 5 ms;on within within;then within"
+  expect not limits_of(lines).are_set
+  expect limits_of("{lines} within 3 ms").all == [pause_limit(0, 0, 3)]
+}
+
+test "a limit that isn't a whole number in range" {
+  time = each("-1", "1000000001", "1.5", "soon")
+  message = "expected a number from 0 to 1000000000, but found '{time}'"
+  expect exit_complaint("then a within {time} ms") == "3: {message}"
+  expect complaint("{asking};on x a within {time} ms;then a") == "4: {message}"
+  expect complaint("max_pause_ms {time};scene a") == "1: {message}"
+  expect complaint("max_stall_ms {time};scene a") == "1: {message}"
+}
+
+test "other mistakes in limits" {
+  expect exit_complaint("then a within {each("", "5", "5ms", "5 s", "5 ms 6")}")
+    == "3: expected 'within TIME ms'"
+  expect exit_complaint("then a in 5 ms") == "3: expected 'then SCENE'"
+  expect complaint("{asking};on x within 5 ms;then a") == "4: expected 'on BUTTON SCENE'"
+  expect complaint("max_pause_ms 1;max_pause_ms 2;scene a") == "2: max_pause_ms is already set"
+}

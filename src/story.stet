@@ -1,15 +1,19 @@
 // A cartoon as its designer describes it, before it has a place on the disc.
-import ./machine { Machine, Amount }
+import ./machine { Machine, Amount, LimitMs }
 
 pub type SceneId = Size  // A position in Story.scenes. Play begins with scene 0.
 
-pub type Story { pub readonly machine: Machine, pub readonly scenes: List<Scene> }
+pub type Story {
+  pub readonly machine: Machine,
+  pub readonly scenes: List<Scene>,
+  pub readonly limits: Limits,
+}
   claim every scene in @scenes { is_playable(scene, @machine) }
 
-pub fn Story.new(machine: Machine, take scenes: List<Scene>) -> Story {
+pub fn Story.new(machine: Machine, take scenes: List<Scene>, take limits: Limits) -> Story {
   proved require every scene in scenes { is_playable(scene, machine) }
 
-  Story { machine, scenes }
+  Story { machine, scenes, limits }
 }
 
 pub data Scene {
@@ -39,6 +43,20 @@ pub data Choice {
 }
 
 pub data Button { name: Text, scene: SceneId }
+
+pub data Branch { from: SceneId, to: SceneId }
+
+pub type Freeze = pause(Branch) | stall(SceneId)
+
+pub data Limit { freeze: Freeze, ms: LimitMs }
+
+pub data Limits {
+  // The branches' limits, in the order of each branch's first line, and then the scenes'.
+  all: List<Limit>,
+
+  // Whether the designer wrote any, even a `max_pause_ms` that has no branch to apply to.
+  are_set: Bool,
+}
 
 // A frame that didn't fit the buffer, or a cue that never came, would stop a game for good.
 pub spec fn is_playable(scene: Scene, machine: Machine) -> Bool {

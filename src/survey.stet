@@ -5,12 +5,10 @@
 // together quickly, as a full buffer forgets how it was filled.
 import ./cabinet { Cabinet }
 import ./disc { Disc }
-import ./story { SceneId }
+import ./story { Branch }
 
 // How often, in frames, a run looks for an earlier one that it has joined.
 const checkpoint_gap = 16
-
-pub data Branch { from: SceneId, to: SceneId }
 
 // The ticks for which the picture is frozen between a scene's end and the next one's first frame.
 pub data Pause { shortest: Size, longest: Size }
