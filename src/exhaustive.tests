@@ -1,7 +1,7 @@
 // A slow and plain survey, to check the real one and the printed plan against.
 import ./cabinet { Cabinet }
 import ./disc { Disc }
-import ./story { SceneId, Branch }
+import ./story { Story, SceneId, Branch, Limit }
 import ./survey { Survey, Pause }
 
 // A cabinet, with what a player with a stopwatch would know.
@@ -49,4 +49,17 @@ pub fn plain_survey(disc: Disc) -> Survey {
   }
 
   found
+}
+
+pub fn plain_longest(found: Survey, limit: Limit) -> Int {
+  match limit.freeze {
+    :pause(branch) => found.pauses[branch].longest
+    :stall(scene) => found.stalls[scene]
+  }
+}
+
+// Counts the ticks of the freeze that end after its limit.
+pub fn plain_excess(story: Story, found: Survey, limit: Limit) -> Int {
+  ticks = List.filled_by(plain_longest(found, limit), tick => tick + 1)
+  ticks.count(tick => tick * 1000 > limit.ms * story.machine.frame_rate)
 }

@@ -61,6 +61,13 @@ pub fn Machine.ticks_lasting(self, ms: Amount) -> Size {
   (ms * @frame_rate).ceil_div(1000)
 }
 
+// The most ticks that last no longer than this.
+pub fn Machine.ticks_within(self, ms: LimitMs) -> Size {
+  claim @ms_of(result) <= ms < @ms_of(result + 1)
+
+  ms * @frame_rate / 1000
+}
+
 // How long the ticks last, rounded up so that no pause is understated.
 pub fn Machine.ms_of(self, ticks: Size) -> Size {
   claim rounds_up(ticks * 1000, @frame_rate, result)
@@ -80,4 +87,8 @@ test "seek times, worked by hand" {
 test "a time in ticks is rounded up, and so is its way back" {
   expect Machine {}.ticks_lasting(500) == 12 and Machine {}.ticks_lasting(501) == 13
   expect Machine {}.ms_of(0) == 0 and Machine {}.ms_of(1) == 42 and Machine {}.ms_of(24) == 1000
+}
+
+test "a limit is rounded down to ticks" {
+  expect [0, 83, 84, 124, 125].map(ms => Machine {}.ticks_within(ms)) == [0, 1, 2, 2, 3]
 }

@@ -2,13 +2,14 @@
 import cli
 import io
 import system
-import ./arrange
+import ./arrange { Outcome }
 import ./disc { Disc }
 import ./replay
 import ./report
 import ./script
 import ./story { Story }
 import ./survey
+import ./verdict
 
 // Lays out a branching cartoon on a spinning disc, and finds the pause at every branch.
 data Options {
@@ -26,7 +27,19 @@ fn read_story(file: cli.FileOrDash) -> Story {
   script.parse(io.reader_or_stdin(file.path()).read_all())
 }
 
-fn run(options: Options) -> Text {
+data Answer { text: Text, misses_a_limit: Bool = false }
+
+fn plan(story: Story, outcome: Outcome) -> Answer {
+  claim result.misses_a_limit != verdict.are_all_met(story, outcome.best.survey)
+
+  best = outcome.best
+  Answer {
+    text: report.plan(Disc(story, best.order), best.survey, outcome.scripted.survey),
+    misses_a_limit: not verdict.misses(story, best.survey).is_empty(),
+  }
+}
+
+fn run(options: Options) -> Answer {
   // A plan's figures are those of the layout that it prints, and of the story's own order.
   claim before report.plan(disc, found, scripted) {
     identical(found, survey.run(disc))
@@ -38,7 +51,7 @@ fn run(options: Options) -> Text {
     :plan(file) => {
       story = read_story(file)
       outcome = if options.keep_order { arrange.keep_order(story) } else { arrange.search(story) }
-      report.plan(Disc(story, outcome.best.order), outcome.best.survey, outcome.scripted.survey)
+      plan(story, outcome)
     }
     :play(file, words) => {
       moves = words.map(word => replay.parse_move(word))
@@ -49,7 +62,7 @@ fn run(options: Options) -> Text {
         arrange.search(story).best.order
       }
 
-      replay.play(Disc(story, order), moves)
+      Answer { text: replay.play(Disc(story, order), moves) }
     }
   }
 }
@@ -60,7 +73,7 @@ fn complain(exit_code: u8, message: Str) -> u8 {
 
 fn main() -> u8 {
   options = cli.read<Options>("cabinet") catch e { return cli.report(e) }
-  output = run(options) catch failure {
+  answer = run(options) catch failure {
     return match failure {
       script.Mistake(mistake) => complain(1, "line {mistake.line}: {mistake.message}")
       replay.BadMove(bad) => complain(2, bad.message)
@@ -68,6 +81,6 @@ fn main() -> u8 {
     }
   }
 
-  io.with_stdout(add => add(output)) catch e { return complain(3, "output was lost: {e}") }
-  0
+  io.with_stdout(add => add(answer.text)) catch e { return complain(3, "output was lost: {e}") }
+  if answer.misses_a_limit { 4 } else { 0 }
 }

@@ -135,3 +135,100 @@ test "each way of failing has its message and exit code" with scenarios {
     expect run_command("").exit_code == 2
   })
 }
+
+test "plan lists each missed limit, with the greatest excess first" with scenarios {
+  story = """
+    track_us 6000
+    buffer_sectors 64
+    max_pause_ms 83
+    max_stall_ms 100
+    scene gate
+    frames 1-48 12000
+    choice at 37 for 500 ms
+    on dive drain
+    on jump hall within 1000 ms
+    on run hall within 41 ms
+    then moat
+    scene moat
+    frames 1-24 12000
+    then gate within 2000 ms
+    scene drain
+    frames 1-48 12000
+    then gate
+    scene hall
+    frames 1-72 12000
+    frames 73-96 40000
+    """
+
+  with_tool(() => {
+    expect run_command("plan - --keep-order", input: story) == CommandResult {
+      exit_code: 4,
+      stdout: """
+        scene  frames   sectors  tracks  stall ms
+        gate     1-48     0-287     0-8         0
+        moat     1-24   288-431    9-13         0
+        drain    1-48   432-719   13-22         0
+        hall     1-96  720-1631   22-50       625
+
+        from   on         to     pause ms
+        gate   dive       drain     0-167
+        gate   jump       hall      0-125
+        gate   run        hall      0-125
+        gate   (timeout)  moat    167-250
+        moat   (always)   gate          0
+        drain  (always)   gate          0
+
+        The first picture takes 42 ms.
+        The longest pauses and stalls add up to 1167 ms.
+        In the story's own order, they add up to 1167 ms.
+        hall stalls 625 ms, over its limit of 100 ms.
+        gate to moat pauses 250 ms, over its limit of 83 ms.
+        gate to drain pauses 167 ms, over its limit of 83 ms.
+        gate to hall pauses 125 ms, over its limit of 41 ms.
+
+        """,
+    }
+  })
+}
+
+test "a limit is met by a pause that equals it" with scenarios {
+  with_tool(() => {
+    figures = run_command("plan fork --keep-order").stdout
+    expect run_command("plan - --keep-order", input: "max_pause_ms 1600\n{fork}")
+      == CommandResult { stdout: "{figures}Every limit is met.\n" }
+    expect run_command("plan - --keep-order", input: "max_pause_ms 1599\n{fork}") == CommandResult {
+      exit_code: 4,
+      stdout: "{figures}gate to hall pauses 1600 ms, over its limit of 1599 ms.\n",
+    }
+  })
+}
+
+test "misses by the same number of ticks go branches first, and then scenes" with scenarios {
+  story = "frame_rate 10\nsectors_per_turn 8\nsectors_per_tick 4\nbuffer_sectors 8\n"
+    + "max_stall_ms 0\nscene b\nframes 1-2 16384\nthen a within 99 ms\nscene a\nframes 1-2 16384"
+  with_tool(() => {
+    expect run_command("plan - --keep-order", input: story).stdout.ends_with("""
+      b to a pauses 100 ms, over its limit of 99 ms.
+      b stalls 100 ms, over its limit of 0 ms.
+      a stalls 100 ms, over its limit of 0 ms.
+
+      """)
+  })
+}
+
+test "play gives no verdict" with scenarios {
+  with_tool(() => {
+    expect run_command("play - wait --keep-order", input: "max_pause_ms 0\n{fork}")
+      == run_command("play fork wait --keep-order")
+  })
+}
+
+test "a bad limit is a mistake in the story" with scenarios {
+  story = "scene gate\nframes 1-48 12000\nthen hall within -1 ms\nscene hall\nframes 1-24 12000\n"
+  with_tool(() => {
+    expect run_command("plan -", input: story) == CommandResult {
+      exit_code: 1,
+      stderr: "cabinet: line 3: expected a number from 0 to 1000000000, but found '-1'\n",
+    }
+  })
+}

@@ -1,13 +1,14 @@
-// The tables that `plan` prints.
+// The tables and the verdict that `plan` prints.
 import unicode
 import ./disc { Disc }
-import ./story { Scene, SceneId, Branch }
+import ./story { Story, Scene, SceneId, Branch, Limit }
 import ./survey { Survey }
+import ./verdict
 
 // `scripted` is the survey of the scenes in the story's own order.
 pub fn plan(disc: Disc, survey: Survey, scripted: Survey) -> Text {
   machine = disc.story.machine
-  """
+  figures = """
     {layout_table(disc, survey)}
     {branch_table(disc, survey)}
     The first picture takes {machine.ms_of(survey.start_up)} ms.
@@ -15,6 +16,24 @@ pub fn plan(disc: Disc, survey: Survey, scripted: Survey) -> Text {
     In the story's own order, they add up to {machine.ms_of(scripted.total())} ms.
 
     """
+
+  if disc.story.limits.are_set { figures + verdict_lines(disc.story, survey) } else { figures }
+}
+
+fn verdict_lines(story: Story, survey: Survey) -> Text {
+  misses = verdict.misses(story, survey)
+  if misses.is_empty() { return "Every limit is met.\n" }
+  misses.map(limit => miss_line(story, survey, limit)).join("")
+}
+
+fn miss_line(story: Story, survey: Survey, limit: Limit) -> Text {
+  what = match limit.freeze {
+    :pause(branch) => "{story.scenes[branch.from].name} to {story.scenes[branch.to].name} pauses"
+    :stall(scene) => "{story.scenes[scene].name} stalls"
+  }
+
+  ms = story.machine.ms_of(survey.longest(limit.freeze))
+  "{what} {ms} ms, over its limit of {limit.ms} ms.\n"
 }
 
 fn layout_table(disc: Disc, survey: Survey) -> Text {

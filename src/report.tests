@@ -1,4 +1,4 @@
-import ./exhaustive { plain_survey }
+import ./exhaustive { plain_survey, plain_longest, plain_excess }
 import ./samples
 
 fn range(low: Int, high: Int) -> Text {
@@ -66,4 +66,30 @@ test "every printed figure is what trying every game finds" (seed: u32) {
   scripted = Disc(story, story.script_order())
   printed = plan(disc, survey.run(disc), survey.run(scripted))
   expect samples.unpadded_lines(printed) == plain_plan(disc, scripted)
+}
+
+fn plain_verdict(disc: Disc) -> List<Text> {
+  story = disc.story
+  found = plain_survey(disc)
+  var lines = List<Text>()
+  for excess in reverse 1..=found.total() {
+    for limit in story.limits.all {
+      if plain_excess(story, found, limit) != excess { continue }
+      figures = "{ms(disc, plain_longest(found, limit))} ms, over its limit of {limit.ms} ms."
+      lines.push(match limit.freeze {
+        :pause(branch) => "s{branch.from} to s{branch.to} pauses {figures}"
+        :stall(scene) => "s{scene} stalls {figures}"
+      })
+    }
+  }
+
+  if lines.is_empty() { ["Every limit is met."] } else { lines }
+}
+
+test "the verdict is what trying every game finds" (seed: u32) {
+  story = samples.with_random_limits(samples.random_story(seed), seed)
+  disc = Disc(story, samples.random_order(story, seed))
+  scripted = Disc(story, story.script_order())
+  printed = plan(disc, survey.run(disc), survey.run(scripted))
+  expect samples.unpadded_lines(printed) == plain_plan(disc, scripted) + plain_verdict(disc)
 }

@@ -1,7 +1,7 @@
 // Stories and helpers for the other tests.
 import random
 import ./script
-import ./story { Story }
+import ./story { Story, Branch, Freeze, Limit, Limits }
 
 // A tick is 100 ms or 4 beats, a turn is 2 ticks, and the head crosses a track in a tick.
 // The scenes' lines are separated by semicolons.
@@ -68,6 +68,22 @@ pub fn with_longer_choices(story: Story, ticks: Size) -> Story {
   }
 
   Story(story.machine, scenes, story.limits)
+}
+
+// The same story, with limits of up to eight ticks on about half of its branches and scenes.
+pub fn with_random_limits(story: Story, seed: Int) -> Story {
+  var freezes = List<Freeze>(), all = List<Limit>(), rng = random.new(seed)
+  for from, scene in story.scenes {
+    for to in scene.branches() { freezes.push(:pause(Branch { from, to })) }
+  }
+
+  for scene in story.script_order() { freezes.push(:stall(scene)) }
+  for freeze in freezes {
+    ms = pick(edit rng, 0, 8000 / story.machine.frame_rate)
+    if rng.below(2) == 0 { all.push(Limit { freeze, ms }) }
+  }
+
+  Story(story.machine, story.scenes, Limits { all, are_set: true })
 }
 
 pub fn random_order(story: Story, seed: Int) -> List<Size> {

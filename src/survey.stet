@@ -5,7 +5,7 @@
 // together quickly, as a full buffer forgets how it was filled.
 import ./cabinet { Cabinet }
 import ./disc { Disc }
-import ./story { Branch }
+import ./story { Branch, Freeze }
 
 // How often, in frames, a run looks for an earlier one that it has joined.
 const checkpoint_gap = 16
@@ -22,6 +22,13 @@ pub data Survey {
 
 // The total of the longest freezes, in ticks. This is what a layout is judged by.
 pub fn Survey.total(self) -> Size { @pauses.values().sum(pause => pause.longest) + @stalls.sum() }
+
+pub fn Survey.longest(self, freeze: Freeze) -> Size {
+  match freeze {
+    :pause(branch) => (@pauses.get(branch) else panic("a survey takes every branch")).longest
+    :stall(scene) => @stalls[scene]
+  }
+}
 
 pub fn run(disc: Disc) -> Survey {
   var cabinet = Cabinet(disc)
