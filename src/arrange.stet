@@ -6,6 +6,7 @@ import ./disc { Disc }
 import ./draft
 import ./story { Story, SceneId, Branch }
 import ./survey { Survey }
+import ./verdict { score }
 
 // The search stops after about this many of the cabinet's steps, which is a second or two.
 const default_effort = 100_000_000
@@ -33,7 +34,7 @@ pub fn keep_order(story: Story) -> Outcome {
 
 pub fn search(story: Story, effort: Int = default_effort) -> Outcome {
   // Arranging never makes things worse than the designer's own order.
-  claim result.best.survey.total() <= result.scripted.survey.total()
+  claim score(story, result.best.survey) <= score(story, result.scripted.survey)
   claim result.scripted.order == range_list(0, story.scenes.size)
 
   // Each survey is that of its own order.
@@ -42,7 +43,7 @@ pub fn search(story: Story, effort: Int = default_effort) -> Outcome {
 
   // The designer's order is kept unless another is better.
   claim result.best.order == result.scripted.order
-    or result.best.survey.total() < result.scripted.survey.total()
+    or score(story, result.best.survey) < score(story, result.scripted.survey)
 
   orders = [
     story.script_order(),
@@ -52,15 +53,14 @@ pub fn search(story: Story, effort: Int = default_effort) -> Outcome {
 
   trials = parallel.map(orders, order => try_order(story, order))
   scripted = trials[0]
-  refined = refine(story, least_frozen(trials), effort)
-  Outcome {
-    scripted,
-    best: if refined.survey.total() < scripted.survey.total() { refined } else { scripted },
-  }
+  refined = refine(story, best_of(story, trials), effort)
+  is_better = score(story, refined.survey) < score(story, scripted.survey)
+  Outcome { scripted, best: if is_better { refined } else { scripted } }
 }
 
-fn least_frozen(trials: [Trial]) -> Trial {
-  trials.min_by(trial => trial.survey.total()) else panic("there's always a trial")
+// Among equals, the first wins.
+fn best_of(story: Story, trials: [Trial]) -> Trial {
+  trials.min_by(trial => score(story, trial.survey)) else panic("there's always a trial")
 }
 
 // Tries a few moves at a time, and takes the best unless it's worse. Taking one that's only as good
@@ -79,8 +79,8 @@ fn refine(story: Story, take start: Trial, effort: Int) -> Trial {
     orders = List.filled_by(moves_per_round, _ => propose(best.order, sore, edit rng))
     trials = parallel.map(orders, order => try_order(story, order))
     spent += trials.sum(trial => trial.survey.steps)
-    winner = least_frozen(trials)
-    if winner.survey.total() <= best.survey.total() { best = winner }
+    winner = best_of(story, trials)
+    if score(story, winner.survey) <= score(story, best.survey) { best = winner }
   }
 
   best

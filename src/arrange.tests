@@ -1,3 +1,4 @@
+import ./exhaustive { plain_excess }
 import ./samples
 import ./script
 
@@ -31,7 +32,7 @@ test "for some tiny stories, it finds the best of all the orders" {
   set_time_limit(120s)
   for seed in 0..12 {
     story = samples.random_story(seed, 4)
-    least = least_frozen(all_orders(story.script_order()).map(order => try_order(story, order)))
+    least = best_of(story, all_orders(story.script_order()).map(order => try_order(story, order)))
     expect search(story, effort: 300_000).best.survey.total() == least.survey.total()
   }
 }
@@ -41,4 +42,16 @@ test "a choice that lasts an hour doesn't spoil the example's layout" {
   set_time_limit(120s)
   outcome = search(script.parse(teapot.replace("for 3000 ms", "for 3600000 ms")))
   expect outcome.best.survey.total() == 0
+}
+
+fn plain_score(story: Story, order: [SceneId]) -> (Int, Int) {
+  found = survey.run(Disc(story, order))
+  (story.limits.all.sum(limit => plain_excess(story, found, limit)), found.total())
+}
+
+test "with limits, it's better by excess and then by total, or it's the story's order" (seed: u32) {
+  story = samples.with_random_limits(samples.random_story(seed, 9), seed)
+  order = search(story, effort: 50_000).best.order
+  expect order == story.script_order()
+    or plain_score(story, order) < plain_score(story, story.script_order())
 }

@@ -44,7 +44,7 @@ fn run(options: Options) -> Answer {
   claim before report.plan(disc, found, scripted) {
     identical(found, survey.run(disc))
       and identical(scripted, survey.run(Disc(disc.story, disc.story.script_order())))
-      and found.total() <= scripted.total()
+      and verdict.score(disc.story, found) <= verdict.score(disc.story, scripted)
   }
 
   match options.command {

@@ -20,7 +20,7 @@ pub data Survey {
   steps: Size = 0,     // roughly how much work it took to find out
 }
 
-// The total of the longest freezes, in ticks. This is what a layout is judged by.
+// The total of the longest freezes, in ticks.
 pub fn Survey.total(self) -> Size { @pauses.values().sum(pause => pause.longest) + @stalls.sum() }
 
 pub fn Survey.longest(self, freeze: Freeze) -> Size {

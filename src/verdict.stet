@@ -23,6 +23,15 @@ fn excess(story: Story, survey: Survey, limit: Limit) -> Size {
   max(survey.longest(limit.freeze) - story.machine.ticks_within(limit.ms), 0)
 }
 
+pub fn total_excess(story: Story, survey: Survey) -> Size {
+  story.limits.all.sum(limit => excess(story, survey, limit))
+}
+
+// What a layout is judged by. Less is better.
+pub fn score(story: Story, survey: Survey) -> (Size, Size) {
+  (total_excess(story, survey), survey.total())
+}
+
 // The greatest excess comes first, and ties keep the order that the story's limits have.
 pub fn misses(story: Story, survey: Survey) -> List<Limit> {
   claim result.is_empty() == are_all_met(story, survey)
