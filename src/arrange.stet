@@ -13,6 +13,9 @@ const default_effort = 100_000_000
 const max_rounds = 400
 const moves_per_round = 8
 
+// A story with a limit and no more scenes than this gets the best order there is.
+const max_scenes_to_try_all = 5
+
 pub data Trial { order: List<SceneId>, survey: Survey }
 
 pub data Outcome { scripted: Trial, best: Trial }
@@ -45,17 +48,35 @@ pub fn search(story: Story, effort: Int = default_effort) -> Outcome {
   claim result.best.order == result.scripted.order
     or score(story, result.best.survey) < score(story, result.scripted.survey)
 
-  orders = [
+  tries_all = story.limits.are_set and story.scenes.size <= max_scenes_to_try_all
+  orders = if tries_all { all_orders(story.script_order()) } else { first_drafts(story) }
+  trials = parallel.map(orders, order => try_order(story, order))
+  scripted = trials[0]
+  start = best_of(story, trials)
+  refined = if tries_all { start } else { refine(story, start, effort) }
+  is_better = score(story, refined.survey) < score(story, scripted.survey)
+  Outcome { scripted, best: if is_better { refined } else { scripted } }
+}
+
+// They're listed as in a dictionary, so the order that's given comes first.
+fn all_orders(scenes: [SceneId]) -> List<List<SceneId>> {
+  claim result.size > 0 and result[0] == scenes
+
+  if scenes.is_empty() { return [[]] }
+  var orders = List<List<SceneId>>()
+  for at, first in scenes {
+    orders += all_orders(scenes[..at] + scenes[at + 1..]).map(rest => [first] + rest)
+  }
+
+  orders
+}
+
+fn first_drafts(story: Story) -> List<List<SceneId>> {
+  [
     story.script_order(),
     draft.tighten(story, story.script_order()),
     draft.tighten(story, story.breadth_first()),
   ]
-
-  trials = parallel.map(orders, order => try_order(story, order))
-  scripted = trials[0]
-  refined = refine(story, best_of(story, trials), effort)
-  is_better = score(story, refined.survey) < score(story, scripted.survey)
-  Outcome { scripted, best: if is_better { refined } else { scripted } }
 }
 
 // Among equals, the first wins.

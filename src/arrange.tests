@@ -20,13 +20,6 @@ test "the answer is an order of the scenes, with its own survey, and no worse" (
     or outcome.best.order == story.script_order()
 }
 
-fn all_orders(scenes: [SceneId]) -> List<List<SceneId>> {
-  if scenes.is_empty() { return [[]] }
-  scenes.flat_map(first => {
-    all_orders(scenes.filter(scene => scene != first)).map(rest => [first] + rest)
-  })
-}
-
 // The search promises no such thing, but it would be a poor one if it missed these.
 test "for some tiny stories, it finds the best of all the orders" {
   set_time_limit(120s)
@@ -54,4 +47,20 @@ test "with limits, it's better by excess and then by total, or it's the story's 
   order = search(story, effort: 50_000).best.order
   expect order == story.script_order()
     or plain_score(story, order) < plain_score(story, story.script_order())
+}
+
+test "every order of up to five scenes is listed once, as in a dictionary" {
+  size = each(1..=5)
+  scenes = List.filled_by(size, id => SceneId(id))
+  orders = all_orders(scenes)
+  expect orders.size == [1, 2, 6, 24, 120][size - 1] and Set.of(orders).size == orders.size
+  expect orders.is_sorted() and orders.all(order => order.sorted() == scenes)
+}
+
+test "a small story with a limit gets the first of its best orders, whatever the effort" (
+  seed: u32,
+) {
+  story = samples.with_random_limits(samples.random_story(seed, 5), seed)
+  ranked = all_orders(story.script_order()).map(order => (plain_score(story, order), copy order))
+  expect search(story, effort: 0).best.order == ranked.sorted()[0].1
 }

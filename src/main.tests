@@ -232,3 +232,102 @@ test "a bad limit is a mistake in the story" with scenarios {
     }
   })
 }
+
+const leap = """
+  track_us 6000
+  buffer_sectors 96
+  scene gate
+  frames 1-48 12000
+  choice at 37 for 500 ms
+  on dive drain
+  on jump hall within 0 ms
+  then moat
+  scene moat
+  frames 1-24 12000
+  then gate
+  scene drain
+  frames 1-48 12000
+  then gate
+  scene hall
+  frames 1-72 12000
+  """
+
+test "plan accepts a larger total to meet a limit" with scenarios {
+  with_tool(() => {
+    expect run_command("plan -", input: leap) == CommandResult {
+      stdout: """
+        scene  frames    sectors  tracks  stall ms
+        gate     1-48      0-287     0-8         0
+        drain    1-48    288-575    9-17         0
+        hall     1-72   576-1007   18-31         0
+        moat     1-24  1008-1151   31-35         0
+
+        from   on         to     pause ms
+        gate   dive       drain     0-125
+        gate   jump       hall          0
+        gate   (timeout)  moat       0-42
+        moat   (always)   gate          0
+        drain  (always)   gate          0
+
+        The first picture takes 42 ms.
+        The longest pauses and stalls add up to 167 ms.
+        In the story's own order, they add up to 84 ms.
+        Every limit is met.
+
+        """,
+    }
+  })
+}
+
+test "play uses the layout that meets the limit" with scenarios {
+  with_tool(() => {
+    expect run_command("play - dive@480 jump@480", input: leap) == CommandResult {
+      stdout: """
+          ms  event
+           0  pause of 42 ms
+          42  gate 1-36
+        1542  the choice opens
+        1542  gate 37-48
+        2042  dive is taken
+        2042  pause of 125 ms
+        2167  drain 1-48
+        4167  gate 1-36
+        5667  the choice opens
+        5667  gate 37-48
+        6167  jump is taken
+        6167  hall 1-72
+        9167  the end
+
+        """,
+    }
+  })
+}
+
+test "plan leaves the least excess if no order meets the limits" with scenarios {
+  story = leap.replace("buffer_sectors 96", "buffer_sectors 48\nmax_pause_ms 250")
+  with_tool(() => {
+    expect run_command("plan -", input: story) == CommandResult {
+      exit_code: 4,
+      stdout: """
+        scene  frames    sectors  tracks  stall ms
+        gate     1-48      0-287     0-8         0
+        drain    1-48    288-575    9-17         0
+        hall     1-72   576-1007   18-31         0
+        moat     1-24  1008-1151   31-35         0
+
+        from   on         to     pause ms
+        gate   dive       drain     0-167
+        gate   jump       hall       0-42
+        gate   (timeout)  moat    167-250
+        moat   (always)   gate      42-84
+        drain  (always)   gate          0
+
+        The first picture takes 42 ms.
+        The longest pauses and stalls add up to 542 ms.
+        In the story's own order, they add up to 834 ms.
+        gate to hall pauses 42 ms, over its limit of 0 ms.
+
+        """,
+    }
+  })
+}
