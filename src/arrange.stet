@@ -4,14 +4,17 @@ import parallel
 import random
 import ./disc { Disc }
 import ./draft
-import ./story { Story, SceneId, Branch }
+import ./story { Story, SceneId, Branch, Freeze }
 import ./survey { Survey }
 import ./verdict { score }
 
-// The search stops after about this many of the cabinet's steps, which is a second or two.
+// The search stops after about this many of the cabinet's steps, which is a second or two. If a
+// limit is then missed, it goes on for a little over as long again.
 const default_effort = 100_000_000
 const max_rounds = 400
 const moves_per_round = 8
+const max_redrafts = 8
+const max_setback = 3  // ticks of excess
 
 // A story with a limit and no more scenes than this gets the best order there is.
 const max_scenes_to_try_all = 5
@@ -52,10 +55,14 @@ pub fn search(story: Story, effort: Int = default_effort) -> Outcome {
   orders = if tries_all { all_orders(story.script_order()) } else { first_drafts(story) }
   trials = parallel.map(orders, order => try_order(story, order))
   scripted = trials[0]
-  start = best_of(story, trials)
-  refined = if tries_all { start } else { refine(story, start, effort) }
-  is_better = score(story, refined.survey) < score(story, scripted.survey)
-  Outcome { scripted, best: if is_better { refined } else { scripted } }
+  found = if tries_all {
+    best_of(story, :limits_first, trials)
+  } else {
+    improve(story, trials, effort)
+  }
+
+  is_better = score(story, found.survey) < score(story, scripted.survey)
+  Outcome { scripted, best: if is_better { found } else { scripted } }
 }
 
 // They're listed as in a dictionary, so the order that's given comes first.
@@ -79,39 +86,103 @@ fn first_drafts(story: Story) -> List<List<SceneId>> {
   ]
 }
 
-// Among equals, the first wins.
-fn best_of(story: Story, trials: [Trial]) -> Trial {
-  trials.min_by(trial => score(story, trial.survey)) else panic("there's always a trial")
+type Aim = total_only | limits_first
+
+fn Aim.cost(self, story: Story, survey: Survey) -> (Size, Size) {
+  match self {
+    :total_only => (0, survey.total())
+    :limits_first => score(story, survey)
+  }
 }
 
-// Tries a few moves at a time, and takes the best unless it's worse. Taking one that's only as good
-// lets it cross the many plateaus that come from counting whole ticks.
-fn refine(story: Story, take start: Trial, effort: Int) -> Trial {
+// Among equals, the first wins.
+fn best_of(story: Story, aim: Aim, trials: [Trial]) -> Trial {
+  trials.min_by(trial => aim.cost(story, trial.survey)) else panic("there's always a trial")
+}
+
+// Searches as if there were no limits, and then works on those that are missed. Aiming at them from
+// the start would often miss a limit that the story meets when it isn't asked to.
+fn improve(story: Story, drafts: [Trial], effort: Int) -> Trial {
+  proved require every trial in drafts { is_true_trial(story, trial) }
+
+  claim is_true_trial(story, result)
+
+  plain = refine(story, :total_only, best_of(story, :total_only, drafts), effort)
+  if verdict.total_excess(story, plain.survey) == 0 { return plain }
+  start = best_of(story, :limits_first, drafts + [plain])
+  refine(story, :limits_first, redraft(story, start, effort / 4), effort)
+}
+
+// Drafts again, each time with more weight on the branches behind the missed limits. That works on
+// all of them at once, where a large story has time for only a few of refine's moves.
+fn redraft(story: Story, take start: Trial, effort: Int) -> Trial {
   proved require is_true_trial(story, start)
 
   claim is_true_trial(story, result)
 
-  var best = start, rng = random.new(0), spent = 0
-  for _ in 0..max_rounds {
+  var best = copy start, latest = start, weights = Map<Branch, F64>(), spent = 0
+  for _ in 0..max_redrafts {
     invariant is_true_trial(story, best)
 
-    if best.survey.total() == 0 or spent + moves_per_round * best.survey.steps > effort { break }
-    sore = sore_branches(best.survey)
-    orders = List.filled_by(moves_per_round, _ => propose(best.order, sore, edit rng))
-    trials = parallel.map(orders, order => try_order(story, order))
-    spent += trials.sum(trial => trial.survey.steps)
-    winner = best_of(story, trials)
-    if score(story, winner.survey) <= score(story, best.survey) { best = winner }
+    sore = behind_misses(story, latest.survey)
+    if sore.is_empty() or spent > effort { break }
+    for branch in sore { weights.get_or_insert(branch, 1.0) *= 2.0 }
+    latest = try_order(story, draft.tighten(story, latest.order, weights))
+    spent += latest.survey.steps
+    if score(story, latest.survey) < score(story, best.survey) { best = latest }
   }
 
   best
 }
 
-// The branches that pause, or that lead to a scene that stalls.
-fn sore_branches(survey: Survey) -> List<Branch> {
+// Tries a few moves at a time, and takes the best unless it's worse. Taking one that's only as good
+// lets it cross the many plateaus that come from counting whole ticks.
+fn refine(story: Story, aim: Aim, take start: Trial, effort: Int) -> Trial {
+  proved require is_true_trial(story, start)
+
+  claim is_true_trial(story, result)
+
+  var best = copy start, current = start, rng = random.new(0), spent = 0
+  for _ in 0..max_rounds {
+    invariant is_true_trial(story, best)
+
+    if best.survey.total() == 0 or spent + moves_per_round * best.survey.steps > effort { break }
+    sore = sore_branches(story, aim, current.survey)
+    orders = List.filled_by(moves_per_round, _ => propose(current.order, sore, edit rng))
+    trials = parallel.map(orders, order => try_order(story, order))
+    spent += trials.sum(trial => trial.survey.steps)
+    winner = best_of(story, aim, trials)
+    cost = aim.cost(story, winner.survey)
+    least = aim.cost(story, best.survey)
+    if cost <= least { best = winner }
+
+    // While a limit is missed, it also goes on from an order that's a little worse, since the way
+    // to meet one limit often leads through missing another.
+    if cost <= least or (least.0 > 0 and cost.0 <= least.0 + max_setback) { current = winner }
+  }
+
+  best
+}
+
+// The branches that pause, or that lead to a scene that stalls, unless there are limits to work on.
+fn sore_branches(story: Story, aim: Aim, survey: Survey) -> List<Branch> {
+  if aim is :limits_first and verdict.total_excess(story, survey) > 0 {
+    return behind_misses(story, survey)
+  }
+
   survey.pauses.filter_map((branch, pause) => {
     if pause.longest > 0 or survey.stalls[branch.to] > 0 { branch } else { none }
   })
+}
+
+// A branch is listed twice if it misses its limit, or leads to a scene that does. The other
+// branches of its choice are listed once, since the head may have to come back from them.
+fn behind_misses(story: Story, survey: Survey) -> List<Branch> {
+  missed = Set.of(verdict.misses(story, survey).map(limit => limit.freeze))
+  branches = survey.pauses.keys()
+  late = branches.filter(branch => missed.has(:pause(branch)) or missed.has(:stall(branch.to)))
+  forks = Set.of(late.map(branch => branch.from))
+  late + branches.filter(branch => forks.has(branch.from))
 }
 
 // Half of the moves bring the two ends of a sore branch closer, and the rest are blind.

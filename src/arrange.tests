@@ -1,4 +1,4 @@
-import ./exhaustive { plain_excess }
+import ./exhaustive { plain_excess, plain_longest, plain_survey }
 import ./samples
 import ./script
 
@@ -25,7 +25,11 @@ test "for some tiny stories, it finds the best of all the orders" {
   set_time_limit(120s)
   for seed in 0..12 {
     story = samples.random_story(seed, 4)
-    least = best_of(story, all_orders(story.script_order()).map(order => try_order(story, order)))
+    least = best_of(
+      story,
+      :total_only,
+      all_orders(story.script_order()).map(order => try_order(story, order)),
+    )
     expect search(story, effort: 300_000).best.survey.total() == least.survey.total()
   }
 }
@@ -63,4 +67,36 @@ test "a small story with a limit gets the first of its best orders, whatever the
   story = samples.with_random_limits(samples.random_story(seed, 5), seed)
   ranked = all_orders(story.script_order()).map(order => (plain_score(story, order), copy order))
   expect search(story, effort: 0).best.order == ranked.sorted()[0].1
+}
+
+test "with 160 sectors, the example's winning route can do without pauses" {
+  set_time_limit(120s)
+  var text = teapot.replace("buffer_sectors 256", "buffer_sectors 160")
+  for button in ["jump great_hall", "left stairs", "jump library", "left lair", "duck teapot"] {
+    text = text.replace("on {button}", "on {button} within 0 ms")
+  }
+
+  story = script.parse(text)
+  found = plain_survey(Disc(story, search(story).best.order))
+  expect story.limits.all.map(limit => plain_longest(found, limit)) == [0, 0, 0, 0, 0]
+}
+
+test "limits never give a worse score than the order that's found without them" (seed: u32) {
+  free = samples.random_story(seed, 9)
+  story = samples.with_random_limits(free, seed)
+  expect plain_score(story, search(story, effort: 50_000).best.order)
+    <= plain_score(story, search(free, effort: 50_000).best.order)
+}
+
+test "the search works on the branches behind a missed limit, and on no others" {
+  story = samples.small_story(
+    8,
+    "max_stall_ms 100;scene a;frames 1 1;choice at 1 for 1 ms;"
+      + "on x b within 0 ms;then c;scene b;frames 1 1;then a;scene c;frames 1 1;then d;scene d;frames 1 1",
+  )
+  var found = keep_order(story).best.survey
+  for branch in found.pauses.keys() { found.pauses[branch].longest = 5 }
+  found.stalls = [1, 1, 1, 2]
+  expect behind_misses(story, found).map(branch => (branch.from, branch.to)).sorted()
+    == [(0, 1), (0, 1), (0, 2), (2, 3), (2, 3)]
 }

@@ -1,14 +1,15 @@
 // A first arrangement, made without running the cabinet, which pulls each scene's branches close
 // to its end. It's quick even for thousands of scenes.
 import ./layout { Layout }
-import ./story { Story, SceneId }
+import ./story { Story, SceneId, Branch }
 
 const reach = 32  // how many places a scene may slide in one pass
 const max_passes = 24
 
-// Slides one scene at a time to the place where the hops to and from it strain least.
-pub fn tighten(story: Story, order: [SceneId]) -> List<SceneId> {
-  var draft = Draft(story, order)
+// Slides one scene at a time to the place where the hops to and from it strain least. A
+// branch's strain is multiplied by its weight, if it has one.
+pub fn tighten(story: Story, order: [SceneId], weights: Map<Branch, F64> = Map()) -> List<SceneId> {
+  var draft = Draft(story, order, weights)
   for _ in 0..max_passes {
     before = copy draft.order
     for scene in before { draft.slide(scene) }
@@ -19,7 +20,7 @@ pub fn tighten(story: Story, order: [SceneId]) -> List<SceneId> {
 }
 
 // The head's trip from the end of one scene to the start of another.
-data Hop { from: SceneId, to: SceneId }
+data Hop { from: SceneId, to: SceneId, weight: F64 }
 
 type Draft {
   order: List<SceneId>,
@@ -31,15 +32,16 @@ type Draft {
   hops: List<List<Hop>>,  // those that it's either end of
 }
 
-fn Draft.new(story: Story, order: [SceneId]) -> Draft {
+fn Draft.new(story: Story, order: [SceneId], weights: Map<Branch, F64>) -> Draft {
   sizes = story.scene_sectors()
   var places = List.filled(order.size, Size(0)), hops = List.filled(order.size, List<Hop>())
   for place, from in order {
     places[from] = place
     for to in story.scenes[from].branches() {
       if to == from { continue }  // No move changes that hop's length.
-      hops[from].push(Hop { from, to })
-      hops[to].push(Hop { from, to })
+      hop = Hop { from, to, weight: weights.get(Branch { from, to }) else 1.0 }
+      hops[from].push(hop)
+      hops[to].push(hop)
     }
   }
 
@@ -87,9 +89,9 @@ fn Draft.trade_places(edit self, a: SceneId, b: SceneId) {
 // buffer can hide several short seeks but not one long one.
 fn Draft.strain(self, a: SceneId, b: SceneId) -> F64 {
   var total = 0.0
-  for hop in @hops[a] { total += @length(hop).powi(2) }
+  for hop in @hops[a] { total += hop.weight * @length(hop).powi(2) }
   for hop in @hops[b] {
-    if hop.from != a and hop.to != a { total += @length(hop).powi(2) }
+    if hop.from != a and hop.to != a { total += hop.weight * @length(hop).powi(2) }
   }
 
   total

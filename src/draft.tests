@@ -47,3 +47,14 @@ test "tightening ends where moving any one scene wouldn't help" (seed: u32) {
     }
   }
 }
+
+test "the branch with more weight gets the place after its scene" {
+  story = samples.small_story(
+    8,
+    "scene a;frames 1-9 1;choice at 1 for 1 ms;on x b;then c;"
+      + "scene b;frames 1-9 1;scene c;frames 1-9 1",
+  )
+  to = SceneId(each(1, 2))
+  weights = Map.of_pairs([(Branch { from: 0, to }, 2.0)])
+  expect tighten(story, story.script_order(), weights) == [0, to, 3 - to]
+}

@@ -34,3 +34,12 @@ grep -q "^In the story's own order, they add up to [1-9]" plan
 "$PROGRAM" plan cramped > first
 "$PROGRAM" plan cramped > second
 cmp first second
+
+# A story of this size has time for few moves, but the search still has to work on a limit.
+(echo 'buffer_sectors 128'; echo 'track_us 1500'; cat story) > slow
+"$PROGRAM" plan slow > plan
+set -- $(awk 'NF == 4 && $2 == "right" { n = split($4, ms, "-"); print ms[n], $3 }' plan | sort -n | tail -1)
+test "$1" -gt 500
+sed "s/^on right $2\$/& within 125 ms/" slow > limited
+"$PROGRAM" plan limited > plan
+test "$(tail -1 plan)" = 'Every limit is met.'
