@@ -33,7 +33,11 @@ spec fn is_true_trial(story: Story, trial: Trial) -> Bool {
   try_order(story, trial.order) returns _ and identical(trial, try_order(story, trial.order))
 }
 
-pub fn keep_order(story: Story) -> Outcome {
+pub fn run(story: Story, keeps_order: Bool) -> Outcome {
+  if keeps_order { keep_order(story) } else { search(story) }
+}
+
+fn keep_order(story: Story) -> Outcome {
   scripted = try_order(story, story.script_order())
   Outcome { scripted, best: scripted }
 }

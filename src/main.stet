@@ -4,6 +4,7 @@ import io
 import system
 import ./arrange { Outcome }
 import ./disc { Disc }
+import ./fit
 import ./replay
 import ./report
 import ./script
@@ -20,6 +21,7 @@ data Options {
 type Command =
   | plan(story: cli.FileOrDash)  // print the disc's layout, and the pause at every branch
   | play(story: cli.FileOrDash, moves: List<Text>)  // play one game; a move is BUTTON@MS or wait
+  | fit(story: cli.FileOrDash)  // find a buffer that meets the story's limits, and print its plan
 
 Options is cli.Cli { keep_order as "--keep-order", command as "COMMAND" }
 
@@ -39,6 +41,20 @@ fn plan(story: Story, outcome: Outcome) -> Answer {
   }
 }
 
+fn fit_buffer(story: Story, keeps_order: Bool) -> Answer {
+  if not story.limits.are_set {
+    fail script.Mistake { line: 1, message: "the story has no limit to fit the buffer to" }
+  }
+
+  found = fit.run(story, keeps_order) else return Answer {
+    text: "No buffer that was tried meets every limit.\n",
+    misses_a_limit: true,
+  }
+
+  answer = plan(found.story, found.outcome)
+  Answer { ..answer, text: "A buffer of {found.sectors()} sectors is enough.\n\n{answer.text}" }
+}
+
 fn run(options: Options) -> Answer {
   // A plan's figures are those of the layout that it prints, and of the story's own order.
   claim before report.plan(disc, found, scripted) {
@@ -50,9 +66,9 @@ fn run(options: Options) -> Answer {
   match options.command {
     :plan(file) => {
       story = read_story(file)
-      outcome = if options.keep_order { arrange.keep_order(story) } else { arrange.search(story) }
-      plan(story, outcome)
+      plan(story, arrange.run(story, options.keep_order))
     }
+    :fit(file) => fit_buffer(read_story(file), options.keep_order)
     :play(file, words) => {
       moves = words.map(word => replay.parse_move(word))
       story = read_story(file)

@@ -331,3 +331,76 @@ test "plan leaves the least excess if no order meets the limits" with scenarios 
     }
   })
 }
+
+test "fit finds a smaller buffer, and prints its plan" with scenarios {
+  with_tool(() => {
+    expect run_command("fit -", input: leap) == CommandResult {
+      stdout: """
+        A buffer of 72 sectors is enough.
+
+        scene  frames   sectors  tracks  stall ms
+        drain    1-48     0-287     0-8         0
+        moat     1-24   288-431    9-13         0
+        hall     1-72   432-863   13-26         0
+        gate     1-48  864-1151   27-35         0
+
+        from   on         to     pause ms
+        gate   dive       drain     0-250
+        gate   jump       hall          0
+        gate   (timeout)  moat          0
+        moat   (always)   gate          0
+        drain  (always)   gate          0
+
+        The first picture takes 250 ms.
+        The longest pauses and stalls add up to 250 ms.
+        In the story's own order, they add up to 292 ms.
+        Every limit is met.
+
+        """,
+    }
+  })
+}
+
+test "fit finds a larger buffer for the story's own order" with scenarios {
+  story = leap
+    .replace("buffer_sectors 96", "buffer_sectors 32\nmax_pause_ms 42")
+    .replace(" within 0 ms", "")
+  with_tool(() => {
+    expect run_command("fit - --keep-order", input: story) == CommandResult {
+      stdout: """
+        A buffer of 90 sectors is enough.
+
+        scene  frames   sectors  tracks  stall ms
+        gate     1-48     0-287     0-8         0
+        moat     1-24   288-431    9-13         0
+        drain    1-48   432-719   13-22         0
+        hall     1-72  720-1151   22-35         0
+
+        from   on         to     pause ms
+        gate   dive       drain      0-42
+        gate   jump       hall       0-42
+        gate   (timeout)  moat          0
+        moat   (always)   gate          0
+        drain  (always)   gate          0
+
+        The first picture takes 42 ms.
+        The longest pauses and stalls add up to 84 ms.
+        In the story's own order, they add up to 84 ms.
+        Every limit is met.
+
+        """,
+    }
+  })
+}
+
+test "fit says when no buffer serves, and when there's no limit" with scenarios {
+  storm = "buffer_sectors 20\nmax_stall_ms 0\nscene storm\nframes 1-240 40000\n"
+  with_tool(() => {
+    expect run_command("fit -", input: storm)
+      == CommandResult { exit_code: 4, stdout: "No buffer that was tried meets every limit.\n" }
+    expect run_command("fit fork") == CommandResult {
+      exit_code: 1,
+      stderr: "cabinet: line 1: the story has no limit to fit the buffer to\n",
+    }
+  })
+}

@@ -16,6 +16,21 @@ pub fn Story.new(machine: Machine, take scenes: List<Scene>, take limits: Limits
   Story { machine, scenes, limits }
 }
 
+// The same story with another buffer, or none if that can't hold its largest frame.
+pub fn Story.with_buffer(self, buffer_sectors: Amount) -> Story? {
+  if buffer_sectors < @largest_frame() { return none }
+  Story(Machine { ..@machine, buffer_sectors }, @scenes, @limits)
+}
+
+pub fn Story.largest_frame(self) -> Amount {
+  var largest: Amount = 1
+  for scene in @scenes {
+    for frame in scene.frames { largest = max(largest, frame.sectors) }
+  }
+
+  largest
+}
+
 pub data Scene {
   name: Text,
   first_number: Size,  // the designer's number for frames[0]

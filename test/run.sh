@@ -22,6 +22,18 @@ grep -q 'jump is taken' out
 "$PROGRAM" play "$story" jump@1000 > out
 grep -q 'the time runs out' out
 
+# fit tries no more than a billion sectors. With no stall, all of this scene has to be in the buffer.
+huge() {
+  printf '%s\n' 'sector_bytes 1' 'sectors_per_tick 1000' 'buffer_sectors 600000000' \
+    'max_stall_ms 0' 'scene a' "frames 1-2 500000000 $1"
+}
+
+huge 500000000 | "$PROGRAM" fit - > out
+grep -q '^A buffer of 1000000000 sectors is enough' out
+code=0
+huge 500000001 | "$PROGRAM" fit - > out || code=$?
+test "$code" = 4
+
 code=0
 "$PROGRAM" plan missing 2> err || code=$?
 test "$code" = 2

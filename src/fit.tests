@@ -1,0 +1,53 @@
+import ./disc { Disc }
+import ./exhaustive { plain_excess, plain_survey }
+import ./machine { Machine }
+import ./samples
+import ./script
+
+// Whether no player meets a freeze that's over its limit, on the disc that `plan` would lay out.
+fn plainly_serves(story: Story, sectors: Int, keeps_order: Bool) -> Bool {
+  if story.scenes.any(scene => scene.frames.any(frame => frame.sectors > sectors)) { return false }
+  resized = Story(Machine { ..story.machine, buffer_sectors: sectors }, story.scenes, story.limits)
+  order = if keeps_order { story.script_order() } else { arrange.search(resized).best.order }
+  found = plain_survey(Disc(resized, order))
+  story.limits.all.all(limit => plain_excess(story, found, limit) == 0)
+}
+
+test "the size serves, one less doesn't, and it's no more than the first multiple that does" (
+  seed: u32,
+  keeps_order: Bool,
+) {
+  story = samples.with_random_limits(samples.random_story(seed, 3), seed)
+  first = [1, 2, 4, 8, 16]
+    .map(multiple => multiple * story.machine.buffer_sectors)
+    .filter(sectors => plainly_serves(story, sectors, keeps_order))
+    .min()
+
+  found = run(story, keeps_order)
+  expect (found is none) == (first is none)
+  if found is some(fit) and first is some(most) {
+    expect fit.sectors() <= most and plainly_serves(story, fit.sectors(), keeps_order)
+    expect not plainly_serves(story, fit.sectors() - 1, keeps_order)
+  }
+}
+
+// The lines are separated by semicolons.
+fn size_for(lines: Str) -> Amount? {
+  run(script.parse(lines.replace(";", "\n")), false)?.sectors()
+}
+
+test "with loose limits, the buffer comes down to the largest frame" {
+  largest = each(1, 2, 7)
+  expect size_for(
+    "sector_bytes 1;buffer_sectors {each(largest, 1_000_000_000)};max_pause_ms 9000;"
+      + "scene a;frames 1-5 1;then b;scene b;frames 1-3 1 {largest}"
+  ) == largest
+}
+
+// To play with no stall, the buffer has to hold nearly all of this scene.
+const heavy = "sector_bytes 1;sectors_per_tick 1;max_stall_ms 0;scene a"
+
+test "sixteen times the story's size is tried, and no more" {
+  expect size_for("buffer_sectors 100;{heavy};frames 1-16 100") == 1600
+  expect size_for("buffer_sectors 100;{heavy};frames 1-17 100") is none
+}
