@@ -55,6 +55,13 @@ pub fn search(story: Story, effort: Int = default_effort) -> Outcome {
   claim result.best.order == result.scripted.order
     or score(story, result.best.survey) < score(story, result.scripted.survey)
 
+  // If a small story has a limit, none of its orders is better.
+  claim if story.limits.are_set and story.scenes.size <= 5 {
+    every order in all_orders(story.script_order()) {
+      score(story, result.best.survey) <= score(story, try_order(story, order).survey)
+    }
+  }
+
   tries_all = story.limits.are_set and story.scenes.size <= max_scenes_to_try_all
   orders = if tries_all { all_orders(story.script_order()) } else { first_drafts(story) }
   trials = parallel.map(orders, order => try_order(story, order))
@@ -76,6 +83,8 @@ fn all_orders(scenes: [SceneId]) -> List<List<SceneId>> {
   if scenes.is_empty() { return [[]] }
   var orders = List<List<SceneId>>()
   for at, first in scenes {
+    invariant if at == 0 { orders.is_empty() } else { orders.size > 0 and orders[0] == scenes }
+
     orders += all_orders(scenes[..at] + scenes[at + 1..]).map(rest => [first] + rest)
   }
 

@@ -42,6 +42,11 @@ fn plan(story: Story, outcome: Outcome) -> Answer {
 }
 
 fn fit_buffer(story: Story, keeps_order: Bool) -> Answer {
+  // A buffer is only called enough if the plan that's printed with it meets all the story's limits.
+  claim before report.plan(disc, figures, _) {
+    disc.story.limits == story.limits and verdict.are_all_met(disc.story, figures)
+  }
+
   if not story.limits.are_set {
     fail script.Mistake { line: 1, message: "the story has no limit to fit the buffer to" }
   }
@@ -60,7 +65,13 @@ fn run(options: Options) -> Answer {
   claim before report.plan(disc, found, scripted) {
     identical(found, survey.run(disc))
       and identical(scripted, survey.run(Disc(disc.story, disc.story.script_order())))
-      and verdict.score(disc.story, found) <= verdict.score(disc.story, scripted)
+  }
+
+  // Arranging never leaves more excess than the story's order, nor as much and a larger total.
+  claim before report.plan(disc, found, scripted) {
+    excess = verdict.total_excess(disc.story, found)
+    own_excess = verdict.total_excess(disc.story, scripted)
+    excess < own_excess or (excess == own_excess and found.total() <= scripted.total())
   }
 
   match options.command {

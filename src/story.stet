@@ -18,11 +18,26 @@ pub fn Story.new(machine: Machine, take scenes: List<Scene>, take limits: Limits
 
 // The same story with another buffer, or none if that can't hold its largest frame.
 pub fn Story.with_buffer(self, buffer_sectors: Amount) -> Story? {
+  claim (result is none) == (buffer_sectors < @largest_frame())
+  claim if result is some(story) {
+    story.machine == Machine { ..@machine, buffer_sectors }
+      and story.scenes == @scenes
+      and story.limits == @limits
+  }
+
   if buffer_sectors < @largest_frame() { return none }
   Story(Machine { ..@machine, buffer_sectors }, @scenes, @limits)
 }
 
 pub fn Story.largest_frame(self) -> Amount {
+  claim every scene in @scenes {
+    every frame in scene.frames { frame.sectors <= result }
+  }
+
+  claim result == 1 or any scene in @scenes {
+    any frame in scene.frames { frame.sectors == result }
+  }
+
   var largest: Amount = 1
   for scene in @scenes {
     for frame in scene.frames { largest = max(largest, frame.sectors) }

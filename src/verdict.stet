@@ -20,6 +20,12 @@ pub spec fn are_all_met(story: Story, survey: Survey) -> Bool {
 fn excess(story: Story, survey: Survey, limit: Limit) -> Size {
   claim (result == 0) == is_met(story, survey, limit)
 
+  // With that many ticks less it would meet the limit, and only just.
+  claim if result > 0 {
+    kept = survey.longest(limit.freeze) - result
+    kept * 1000 <= limit.ms * story.machine.frame_rate < (kept + 1) * 1000
+  }
+
   max(survey.longest(limit.freeze) - story.machine.ticks_within(limit.ms), 0)
 }
 
