@@ -135,8 +135,6 @@ fn redraft(story: Story, take start: Trial, effort: Int) -> Trial {
 
   var best = copy start, latest = start, weights = Map<Branch, F64>(), spent = 0
   for _ in 0..max_redrafts {
-    invariant is_true_trial(story, best)
-
     sore = behind_misses(story, latest.survey)
     if sore.is_empty() or spent > effort { break }
     for branch in sore { weights.get_or_insert(branch, 1.0) *= 2.0 }

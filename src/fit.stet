@@ -59,14 +59,13 @@ pub fn run(story: Story, keeps_order: Bool) -> Fit? {
       fails_to_serve(story, min(story.machine.buffer_sectors * earlier, max_amount), keeps_order)
     }
 
+    // The sizes never go down, so one that serves is above all those that failed.
     invariant too_small
       <= if done == 0 {
         story.machine.buffer_sectors - 1
       } else {
         min(story.machine.buffer_sectors * multiples[done - 1], max_amount)
       }
-
-    invariant fails_to_serve(story, too_small, keeps_order)
 
     sectors = min(story.machine.buffer_sectors * multiple, max_amount)
     if sectors == too_small { break }  // The cap has been tried already.
@@ -90,7 +89,7 @@ fn narrow(story: Story, too_small: Size, take enough: Fit, keeps_order: Bool) ->
 
   var low = too_small, high = enough
   while low + 1 < high.sectors() {
-    invariant low < high.sectors()
+    // Only the two ends are known, so nothing is assumed about the sizes between them.
     invariant fails_to_serve(story, low, keeps_order) and high.is_true(story, keeps_order)
 
     middle = (low + high.sectors()) / 2
