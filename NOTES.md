@@ -32,6 +32,7 @@ These readings were chosen without the owner.
 - Lines of one scene that lead to the same scene are one branch, with the tightest of their limits. A line's own limit replaces `max_pause_ms`, even if it's looser.
 - A story with a limit and at most five scenes gets the best order. Among equals, the scene written earlier wins at the first difference. Any other story gets a search, which may miss the best.
 - Misses are listed by greatest excess. Ties go branches first, by their first rows in the table, even if that row's line has no limit, and then stalls, in the story's order.
+- A limit never leaves a story with a worse layout, by excess and then total, than the one it gets with no limits.
 - `fit` gives a size that serves, where one sector less doesn't serve or can't hold the largest frame. It reports a story with no limit as a mistake on line 1.
 - The story's own order is kept unless a better one is found, and the same story always gets the same layout.
 - A story is refused if a scene can't be reached, a frame is larger than the buffer, or the disc's tracks would take the head over 10¹⁰ seconds to cross.
