@@ -3,8 +3,7 @@
 ## Open questions
 These readings were chosen without the owner.
 
-- **Should `fit` take a story whose own buffer can't hold its largest frame?** No. That's a mistake in the story, as it is for `plan`, even if a multiple of that size would serve.
-- **Is `max_pause_ms` a limit in a story that has no branch?** Yes. So that story gets a verdict, and `fit` takes it.
+- **Should a pin hold even if that makes the layout worse than the story's own order?** No. The ticket on pins asks for them even where they shorten no pause, but it doesn't lift rule 7. So if the best order that's found with the pins in place is worse, the scenes all stay as they're written, and a line on standard error says so. That can happen at the size that `fit` finds, too. If pins should win, rule 7 has to compare only with orders that have them in place.
 
 ## Rules that must always hold
 1. Frames play in order, and never come from a branch that I didn't choose.
@@ -15,6 +14,8 @@ These readings were chosen without the owner.
 6. No player meets a longer pause than the one that's reported.
 7. Arranging never leaves more excess than my own order, nor, with equal excess, a larger total.
 8. When I'm told that every limit is met, no player meets a pause or stall over its limit.
+9. Wherever it lies on the disc, the scene that I wrote first begins the game.
+10. A story without pins keeps the answers and the speed that it had before there were pins.
 
 ## Other rules
 - The disc turns at a steady speed, locked to the picture, with the same number of sectors on every turn.
@@ -29,12 +30,14 @@ These readings were chosen without the owner.
 - Room is kept for every branch's first frame, and they share the rest of the buffer equally. If the first frames can't all fit, they share all of it, and the head stops at the first frame that has no room.
 - The head finishes a read that it has begun, even for a branch that has just been ruled out.
 - A layout is judged by its total excess over the limits, in ticks, and then by the total of each branch's longest pause and each scene's longest stall. The wait for the first picture isn't counted, and has no limit.
-- Lines of one scene that lead to the same scene are one branch, with the tightest of their limits. A line's own limit replaces `max_pause_ms`, even if it's looser.
-- A story with a limit and at most five scenes gets the best order. Among equals, the scene written earlier wins at the first difference. Any other story gets a search, which may miss the best.
+- Lines of one scene that lead to the same scene are one branch, with the tightest of their limits. A line's own limit replaces `max_pause_ms`, even if it's looser. That setting is a limit even in a story with no branch.
+- `scene NAME place N` pins a scene as the Nth on the disc. `plan`, `play` and `fit` put it there, unless that breaks rule 7 or `--keep-order` is given. A pin isn't a limit.
+- A place is from 1 to the number of scenes, and only one scene can have it. Anything else is a mistake on that heading's line, or the later one's, even with `--keep-order`.
+- A story with a limit or a pin, and at most five scenes, gets the best order that has its pins in place. Among equals, the scene written earlier wins at the first difference. Any other story gets a search, which moves the scenes that aren't pinned, and may miss the best.
 - Misses are listed by greatest excess. Ties go branches first, by their first rows in the table, even if that row's line has no limit, and then stalls, in the story's order.
 - A limit never leaves a story with a worse layout, by excess and then total, than the one it gets with no limits.
 - `fit` gives a size that serves, where one sector less doesn't serve or can't hold the largest frame. It reports a story with no limit as a mistake on line 1.
-- The story's own order is kept unless a better one is found, and the same story always gets the same layout.
-- A story is refused if a scene can't be reached, a frame is larger than the buffer, or the disc's tracks would take the head over 10¹⁰ seconds to cross.
+- The story's own order is kept unless a better one is found, or one as good that puts a pin in its place. The same story always gets the same layout.
+- A story is refused if a scene can't be reached, a frame is larger than its own buffer (even by `fit`), or the disc's tracks would take the head over 10¹⁰ seconds to cross.
 - Names use ASCII letters, digits, `_` and `-`, and don't begin with `-`. No button can be called `wait`.
 - `play` stops at an ending, at a choice for which no move is left, or when a loop has no choice in it. Moves that are left over are ignored.
