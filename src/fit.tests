@@ -7,7 +7,12 @@ import ./script
 // Whether no player meets a freeze that's over its limit, on the disc that `plan` would lay out.
 fn plainly_serves(story: Story, sectors: Int, keeps_order: Bool) -> Bool {
   if story.scenes.any(scene => scene.frames.any(frame => frame.sectors > sectors)) { return false }
-  resized = Story(Machine { ..story.machine, buffer_sectors: sectors }, story.scenes, story.limits)
+  resized = Story(
+    Machine { ..story.machine, buffer_sectors: sectors },
+    story.scenes,
+    story.limits,
+    story.pins,
+  )
   order = if keeps_order { story.script_order() } else { arrange.search(resized).best.order }
   found = plain_survey(Disc(resized, order))
   story.limits.all.all(limit => plain_excess(story, found, limit) == 0)

@@ -67,7 +67,7 @@ pub fn with_longer_choices(story: Story, ticks: Size) -> Story {
     if edit scene.exit is :choice(choice) { choice.ticks += ticks }
   }
 
-  Story(story.machine, scenes, story.limits)
+  Story(story.machine, scenes, story.limits, story.pins)
 }
 
 // The same story, with limits of up to eight ticks on about half of its branches and scenes.
@@ -83,7 +83,7 @@ pub fn with_random_limits(story: Story, seed: Int) -> Story {
     if rng.below(2) == 0 { all.push(Limit { freeze, ms }) }
   }
 
-  Story(story.machine, story.scenes, Limits { all, are_set: true })
+  Story(story.machine, story.scenes, Limits { all, are_set: true }, story.pins)
 }
 
 pub fn random_order(story: Story, seed: Int) -> List<Size> {

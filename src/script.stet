@@ -3,6 +3,7 @@ import ./machine {
   Machine, Amount, Delay, LimitMs, Rate, max_amount, max_delay, max_rate, max_travel_seconds,
   rounds_up,
 }
+import ./pins { Pins }
 import ./story {
   Story, Scene, SceneId, Frame, Exit, Choice, Button, Branch, Limit, Limits, are_packed,
   is_playable,
@@ -65,7 +66,8 @@ pub fn parse(source: [u8]) -> Story fails Mistake {
   if starts.is_empty() { fail Mistake { line: 1, message: "the story has no scenes" } }
 
   settings = read_settings(lines[..starts[0]])
-  var reader = Reader { machine: settings.machine, ids: number_scenes(starts.map(at => lines[at])) }
+  (ids, pins) = read_headings(starts.map(at => lines[at]))
+  var reader = Reader { machine: settings.machine, ids }
 
   var scenes = List<Scene>(), limits = List<Limit>(), sectors: Size = 0
   for id, start in starts {
@@ -83,7 +85,7 @@ pub fn parse(source: [u8]) -> Story fails Mistake {
   }
 
   are_set = not limits.is_empty() or settings.max_pause_ms is not none
-  story = Story(reader.machine, scenes, Limits { all: limits, are_set })
+  story = Story(reader.machine, scenes, Limits { all: limits, are_set }, pins)
   reachable = Set.of(story.breadth_first())
   for id, scene in story.scenes {
     if not reachable.has(id) {
@@ -131,15 +133,34 @@ fn read_settings(lines: [Line]) -> Settings {
   settings
 }
 
-fn number_scenes(headings: [Line]) -> Map<Text, SceneId> {
-  var ids = Map<Text, SceneId>()
+// Numbers the scenes by their names, and gathers their pins.
+fn read_headings(headings: [Line]) -> (Map<Text, SceneId>, Pins) {
+  var ids = Map<Text, SceneId>(), pins = Pins {}
   for id, line in headings {
-    [_, name] = line.words[..] else fail line.mistake("expected 'scene NAME'")
+    pin = line.pinned_place(headings.size)
+    name = line.words[1]
     if ids.has(name) { fail line.mistake("there's already a scene called '{name}'") }
     ids[line.name(name)] = id
+
+    place = pin else continue
+    if pins.by_place.get(place) is some(earlier) {
+      fail line.mistake("'{headings[earlier].words[1]}' already has place {place + 1}")
+    }
+
+    pins.by_place[place] = id
   }
 
-  ids
+  (ids, pins)
+}
+
+// A scene may be called `place`, so that word only counts after the scene's name.
+fn Line.pinned_place(self, scene_count: Size) -> Size? {
+  match @words[..] {
+    [_, _] => none
+    [_, _, "place", number] => @whole_number(number, 1, scene_count) - 1
+    [_, _, "place", ..] => fail @mistake("expected 'scene NAME place N'")
+    else => fail @mistake("expected 'scene NAME'")
+  }
 }
 
 type Reader { machine: Machine, ids: Map<Text, SceneId>, frame_count: Size = 0 }

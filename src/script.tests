@@ -196,3 +196,36 @@ test "other mistakes in limits" {
   expect complaint("{asking};on x within 5 ms;then a") == "4: expected 'on BUTTON SCENE'"
   expect complaint("max_pause_ms 1;max_pause_ms 2;scene a") == "2: max_pause_ms is already set"
 }
+
+// A chain of three scenes, whose headings are on lines 1, 4 and 7.
+fn chain(a: Str, b: Str, c: Str) -> Text {
+  "scene a {a};frames 1 1;then b;scene b {b};frames 1 1;then c;scene c {c};frames 1 1"
+}
+
+fn pins_of(lines: Str) -> Map<Size, SceneId> { parse(lines.replace(";", "\n")).pins.by_place }
+
+test "a heading may pin its scene, which isn't a limit" {
+  expect pins_of(chain("", "", "")).is_empty()
+  expect pins_of(chain("place 3", "", "place 1")) == Map.of_pairs([(2, 0), (0, 2)])
+  expect not limits_of(chain("place 3", "", "")).are_set
+}
+
+test "a scene can still be called place" {
+  expect pins_of("scene place;frames 1 1;then place").is_empty()
+  expect pins_of("scene place place 1;frames 1 1;then place") == Map.of_pairs([(0, 0)])
+  expect complaint("scene place 1;frames 1 1") == "1: expected 'scene NAME'"
+}
+
+test "a place that isn't a whole number from 1 to the number of scenes" {
+  place = each("0", "4", "-1", "+1", "1.5", "last", "99999999999999999999")
+  expect complaint(chain("", "place {place}", ""))
+    == "4: expected a number from 1 to 3, but found '{place}'"
+}
+
+test "other mistakes in pins" {
+  expect complaint(chain("", each("place", "place 1 2", "place 1 place 2"), ""))
+    == "4: expected 'scene NAME place N'"
+  expect complaint(chain("", "at 1", "")) == "4: expected 'scene NAME'"
+  expect complaint(chain("place 2", "place 1", "place {each("2", "02")}"))
+    == "7: 'a' already has place 2"
+}

@@ -1,5 +1,6 @@
 // A cartoon as its designer describes it, before it has a place on the disc.
 import ./machine { Machine, Amount, LimitMs }
+import ./pins { Pins }
 
 pub type SceneId = Size  // A position in Story.scenes. Play begins with scene 0.
 
@@ -7,13 +8,19 @@ pub type Story {
   pub readonly machine: Machine,
   pub readonly scenes: List<Scene>,
   pub readonly limits: Limits,
+  pub readonly pins: Pins,
 }
   claim every scene in @scenes { is_playable(scene, @machine) }
 
-pub fn Story.new(machine: Machine, take scenes: List<Scene>, take limits: Limits) -> Story {
+pub fn Story.new(
+  machine: Machine,
+  take scenes: List<Scene>,
+  take limits: Limits,
+  take pins: Pins,
+) -> Story {
   proved require every scene in scenes { is_playable(scene, machine) }
 
-  Story { machine, scenes, limits }
+  Story { machine, scenes, limits, pins }
 }
 
 // The same story with another buffer, or none if that can't hold its largest frame.
@@ -23,10 +30,11 @@ pub fn Story.with_buffer(self, buffer_sectors: Amount) -> Story? {
     story.machine == Machine { ..@machine, buffer_sectors }
       and story.scenes == @scenes
       and story.limits == @limits
+      and story.pins == @pins
   }
 
   if buffer_sectors < @largest_frame() { return none }
-  Story(Machine { ..@machine, buffer_sectors }, @scenes, @limits)
+  Story(Machine { ..@machine, buffer_sectors }, @scenes, @limits, @pins)
 }
 
 pub fn Story.largest_frame(self) -> Amount {
