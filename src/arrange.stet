@@ -16,7 +16,7 @@ const moves_per_round = 8
 const max_redrafts = 8
 const max_setback = 3  // ticks of excess
 
-// A story with a limit and no more scenes than this gets the best order there is.
+// A story with a limit or a pin, and no more scenes than this, gets the best order there is.
 const max_scenes_to_try_all = 5
 
 pub data Trial { order: List<SceneId>, survey: Survey }
@@ -27,6 +27,11 @@ fn try_order(story: Story, order: [SceneId]) -> Trial {
   claim result.order == order and identical(result.survey, survey.run(Disc(story, order)))
 
   Trial { order, survey: survey.run(Disc(story, order)) }
+}
+
+// Whatever is proposed, the search only tries orders that have their pins in place.
+fn try_with_pins(story: Story, proposed: [SceneId]) -> Trial {
+  try_order(story, story.pins.put_in_place(proposed))
 }
 
 spec fn is_true_trial(story: Story, trial: Trial) -> Bool {
@@ -51,29 +56,46 @@ pub fn search(story: Story, effort: Int = default_effort) -> Outcome {
   claim identical(result.scripted.survey, survey.run(Disc(story, result.scripted.order)))
   claim identical(result.best.survey, survey.run(Disc(story, result.best.order)))
 
-  // The designer's order is kept unless another is better.
+  // The designer's order is kept unless another is better, or it has a pin out of place.
   claim result.best.order == result.scripted.order
+    or not story.pins.are_in_place(result.scripted.order)
     or score(story, result.best.survey) < score(story, result.scripted.survey)
 
-  // If a small story has a limit, none of its orders is better.
-  claim if story.limits.are_set and story.scenes.size <= 5 {
+  // If a small story has a limit or a pin, no order that has its pins in place is better.
+  claim if (story.limits.are_set or story.pins.are_set()) and story.scenes.size <= 5 {
     every order in all_orders(story.script_order()) {
-      score(story, result.best.survey) <= score(story, try_order(story, order).survey)
+      if story.pins.are_in_place(order) {
+        score(story, result.best.survey) <= score(story, try_order(story, order).survey)
+      }
     }
   }
 
-  tries_all = story.limits.are_set and story.scenes.size <= max_scenes_to_try_all
-  orders = if tries_all { all_orders(story.script_order()) } else { first_drafts(story) }
+  tries_all =
+    (story.limits.are_set or story.pins.are_set()) and story.scenes.size <= max_scenes_to_try_all
+  orders = if tries_all { pinned_orders(story) } else { first_drafts(story) }
   trials = parallel.map(orders, order => try_order(story, order))
-  scripted = trials[0]
+  own_order = story.script_order()
+  scripted = if trials[0].order == own_order { trials[0] } else { try_order(story, own_order) }
   found = if tries_all {
     best_of(story, :limits_first, trials)
   } else {
     improve(story, trials, effort)
   }
 
-  is_better = score(story, found.survey) < score(story, scripted.survey)
-  Outcome { scripted, best: if is_better { found } else { scripted } }
+  Outcome { scripted, best: if should_replace(story, scripted, found) { found } else { scripted } }
+}
+
+// A pin is reason enough to move a scene, but never to leave the layout worse than it was written.
+fn should_replace(story: Story, scripted: Trial, found: Trial) -> Bool {
+  if story.pins.are_in_place(scripted.order) {
+    score(story, found.survey) < score(story, scripted.survey)
+  } else {
+    score(story, found.survey) <= score(story, scripted.survey)
+  }
+}
+
+fn pinned_orders(story: Story) -> List<List<SceneId>> {
+  all_orders(story.script_order()).filter(order => story.pins.are_in_place(order))
 }
 
 // They're listed as in a dictionary, so the order that's given comes first.
@@ -92,11 +114,13 @@ fn all_orders(scenes: [SceneId]) -> List<List<SceneId>> {
 }
 
 fn first_drafts(story: Story) -> List<List<SceneId>> {
-  [
+  drafts = [
     story.script_order(),
     draft.tighten(story, story.script_order()),
     draft.tighten(story, story.breadth_first()),
   ]
+
+  drafts.map(order => story.pins.put_in_place(order))
 }
 
 type Aim = total_only | limits_first
@@ -138,7 +162,7 @@ fn redraft(story: Story, take start: Trial, effort: Int) -> Trial {
     sore = behind_misses(story, latest.survey)
     if sore.is_empty() or spent > effort { break }
     for branch in sore { weights.get_or_insert(branch, 1.0) *= 2.0 }
-    latest = try_order(story, draft.tighten(story, latest.order, weights))
+    latest = try_with_pins(story, draft.tighten(story, latest.order, weights))
     spent += latest.survey.steps
     if score(story, latest.survey) < score(story, best.survey) { best = latest }
   }
@@ -160,7 +184,7 @@ fn refine(story: Story, aim: Aim, take start: Trial, effort: Int) -> Trial {
     if best.survey.total() == 0 or spent + moves_per_round * best.survey.steps > effort { break }
     sore = sore_branches(story, aim, current.survey)
     orders = List.filled_by(moves_per_round, _ => propose(current.order, sore, edit rng))
-    trials = parallel.map(orders, order => try_order(story, order))
+    trials = parallel.map(orders, order => try_with_pins(story, order))
     spent += trials.sum(trial => trial.survey.steps)
     winner = best_of(story, aim, trials)
     cost = aim.cost(story, winner.survey)

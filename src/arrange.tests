@@ -100,3 +100,54 @@ test "the search works on the branches behind a missed limit, and on no others" 
   expect behind_misses(story, found).map(branch => (branch.from, branch.to)).sorted()
     == [(0, 1), (0, 1), (0, 2), (2, 3), (2, 3)]
 }
+
+fn random_pinned_story(seed: u32, max_scenes: Int, has_limits: Bool) -> Story {
+  story = samples.with_random_pins(samples.random_story(seed, max_scenes), seed)
+  if has_limits { samples.with_random_limits(story, seed) } else { story }
+}
+
+fn plainly_keeps_pins(story: Story, order: [SceneId]) -> Bool {
+  story.pins.by_place.all((place, scene) => order.find(scene) == place)
+}
+
+test "a small story gets the first of its best pinned orders, unless that's worse than its own" (
+  seed: u32,
+  has_limits: Bool,
+) {
+  story = random_pinned_story(seed, 5, has_limits)
+  (least, first) = all_orders(story.script_order())
+    .filter(order => plainly_keeps_pins(story, order))
+    .map(order => (plain_score(story, order), copy order))
+    .sorted()[0]
+  is_worse = least > plain_score(story, story.script_order())
+  expect search(story, effort: 0).best.order == if is_worse { story.script_order() } else { first }
+}
+
+test "a search keeps its pins, unless that's worse than the story's own order" (
+  seed: u32,
+  has_limits: Bool,
+) {
+  story = random_pinned_story(seed, 9, has_limits)
+  outcome = search(story, effort: 50_000)
+  own = plain_score(story, story.script_order())
+  expect outcome.scripted == keep_order(story).best
+  expect outcome.best.order.sorted() == story.script_order()
+  expect plain_score(story, outcome.best.order) <= own
+  if not plainly_keeps_pins(story, outcome.best.order) {
+    expect outcome.best == outcome.scripted
+    expect plain_score(story, story.pins.put_in_place(story.script_order())) > own
+  }
+}
+
+test "the example can begin with its opening and end with its ending" {
+  set_time_limit(120s)
+  story = script.parse(
+    teapot
+      .replace("scene drawbridge", "scene drawbridge place 1")
+      .replace("scene teapot", "scene teapot place 15")
+  )
+  best = search(story).best
+  expect [0, 14].map(place => story.scenes[best.order[place]].name) == ["drawbridge", "teapot"]
+  expect story.machine.ms_of(best.survey.start_up) == 42
+  expect story.machine.ms_of(best.survey.total()) <= 250
+}

@@ -404,3 +404,251 @@ test "fit says when no buffer serves, and when there's no limit" with scenarios 
     }
   })
 }
+
+const castle = """
+  track_us 6000
+  buffer_sectors 72
+  scene gate
+  frames 1-48 12000
+  choice at 37 for 500 ms
+  on jump hall
+  then moat
+  scene credits
+  frames 1-96 12000
+  scene hall
+  frames 1-72 12000
+  choice at 61 for 500 ms
+  on duck credits
+  then armor
+  scene armor
+  frames 1-36 12000
+  then hall
+  scene moat
+  frames 1-24 12000
+  then gate
+  """
+
+fn pinned(story: Str, places: [(Str, Int)]) -> Text {
+  var text: Text = story
+  for (scene, place) in places {
+    text = text.replace("scene {scene}\n", "scene {scene} place {place}\n")
+  }
+
+  text
+}
+
+fn strict_castle() -> Text {
+  castle
+    .replace("on jump hall", "on jump hall within 0 ms")
+    .replace("on duck credits", "on duck credits within 0 ms")
+}
+
+test "plan arranges the other scenes around the pins" with scenarios {
+  story = pinned(castle, [("gate", 1), ("moat", 5)])
+  with_tool(() => {
+    expect run_command("plan -", input: story) == CommandResult {
+      stdout: """
+        scene    frames    sectors  tracks  stall ms
+        gate       1-48      0-287     0-8         0
+        credits    1-96    288-863    9-26         0
+        armor      1-36   864-1079   27-33         0
+        hall       1-72  1080-1511   33-47         0
+        moat       1-24  1512-1655   47-51         0
+
+        from   on         to       pause ms
+        gate   jump       hall         0-42
+        gate   (timeout)  moat         0-84
+        hall   duck       credits     0-125
+        hall   (timeout)  armor      42-125
+        armor  (always)   hall            0
+        moat   (always)   gate            0
+
+        The first picture takes 42 ms.
+        The longest pauses and stalls add up to 375 ms.
+        In the story's own order, they add up to 667 ms.
+
+        """,
+    }
+  })
+}
+
+test "play begins with the first scene, wherever it's pinned" with scenarios {
+  story = pinned(castle, [("gate", 4), ("hall", 2)])
+  with_tool(() => {
+    expect run_command("play - wait jump@480 duck@480", input: story) == CommandResult {
+      stdout: """
+           ms  event
+            0  pause of 250 ms
+          250  gate 1-36
+         1750  the choice opens
+         1750  gate 37-48
+         2250  the time runs out
+         2250  pause of 125 ms
+         2375  moat 1-24
+         3375  gate 1-36
+         4875  the choice opens
+         4875  gate 37-48
+         5375  jump is taken
+         5375  pause of 42 ms
+         5417  hall 1-60
+         7917  the choice opens
+         7917  hall 61-72
+         8417  duck is taken
+         8417  pause of 42 ms
+         8459  credits 1-96
+        12459  the end
+
+        """,
+    }
+  })
+}
+
+test "--keep-order leaves the scenes as they're written" with scenarios {
+  story = pinned(castle, [("gate", 1), ("moat", 5)])
+  with_tool(() => {
+    expect run_command("plan - --keep-order", input: story) == CommandResult {
+      stdout: """
+        scene    frames    sectors  tracks  stall ms
+        gate       1-48      0-287     0-8         0
+        credits    1-96    288-863    9-26         0
+        hall       1-72   864-1295   27-40         0
+        armor      1-36  1296-1511   40-47         0
+        moat       1-24  1512-1655   47-51         0
+
+        from   on         to       pause ms
+        gate   jump       hall        0-167
+        gate   (timeout)  moat      125-209
+        hall   duck       credits     0-125
+        hall   (timeout)  armor     125-167
+        armor  (always)   hall            0
+        moat   (always)   gate            0
+
+        The first picture takes 42 ms.
+        The longest pauses and stalls add up to 667 ms.
+        In the story's own order, they add up to 667 ms.
+
+        """,
+    }
+  })
+}
+
+test "a pin moves a scene even if that shortens no pause" with scenarios {
+  story = """
+    scene intro place 3
+    frames 1-24 4000
+    then middle
+    scene middle
+    frames 1-24 4000
+    then place
+    scene place
+    frames 1-24 4000
+    """
+  with_tool(() => {
+    expect run_command("plan -", input: story) == CommandResult {
+      stdout: """
+        scene   frames  sectors  tracks  stall ms
+        middle    1-24     0-47     0-1         0
+        place     1-24    48-95     1-2         0
+        intro     1-24   96-143     3-4         0
+
+        from    on        to      pause ms
+        intro   (always)  middle         0
+        middle  (always)  place          0
+
+        The first picture takes 125 ms.
+        The longest pauses and stalls add up to 0 ms.
+        In the story's own order, they add up to 0 ms.
+
+        """,
+    }
+  })
+}
+
+test "pins can make a story miss its limits" with scenarios {
+  story = pinned(strict_castle(), [("gate", 1), ("credits", 2)])
+  with_tool(() => {
+    expect run_command("plan -", input: story) == CommandResult {
+      exit_code: 4,
+      stdout: """
+        scene    frames    sectors  tracks  stall ms
+        gate       1-48      0-287     0-8         0
+        credits    1-96    288-863    9-26         0
+        armor      1-36   864-1079   27-33         0
+        hall       1-72  1080-1511   33-47         0
+        moat       1-24  1512-1655   47-51         0
+
+        from   on         to       pause ms
+        gate   jump       hall         0-42
+        gate   (timeout)  moat         0-84
+        hall   duck       credits     0-125
+        hall   (timeout)  armor      42-125
+        armor  (always)   hall            0
+        moat   (always)   gate            0
+
+        The first picture takes 42 ms.
+        The longest pauses and stalls add up to 375 ms.
+        In the story's own order, they add up to 667 ms.
+        hall to credits pauses 125 ms, over its limit of 0 ms.
+        gate to hall pauses 42 ms, over its limit of 0 ms.
+
+        """,
+    }
+  })
+}
+
+test "fit sizes the buffer for the pinned layout" with scenarios {
+  story = pinned(strict_castle(), [("gate", 1), ("credits", 2)])
+  with_tool(() => {
+    expect run_command("fit -", input: story) == CommandResult {
+      stdout: """
+        A buffer of 90 sectors is enough.
+
+        scene    frames    sectors  tracks  stall ms
+        gate       1-48      0-287     0-8         0
+        credits    1-96    288-863    9-26         0
+        armor      1-36   864-1079   27-33         0
+        hall       1-72  1080-1511   33-47         0
+        moat       1-24  1512-1655   47-51         0
+
+        from   on         to       pause ms
+        gate   jump       hall            0
+        gate   (timeout)  moat            0
+        hall   duck       credits         0
+        hall   (timeout)  armor           0
+        armor  (always)   hall            0
+        moat   (always)   gate            0
+
+        The first picture takes 42 ms.
+        The longest pauses and stalls add up to 0 ms.
+        In the story's own order, they add up to 167 ms.
+        Every limit is met.
+
+        """,
+    }
+  })
+}
+
+test "--keep-order moves no scene to its pin" with scenarios {
+  command = each("plan - --keep-order", "play - wait --keep-order")
+  with_tool(() => {
+    expect run_command(command, input: pinned(castle, [("gate", 4), ("hall", 2)]))
+      == run_command(command, input: castle)
+  })
+}
+
+test "a bad pin is a mistake in the story, and a good one isn't a limit" with scenarios {
+  plan = each("plan -", "plan - --keep-order")
+  with_tool(() => {
+    expect run_command(plan, input: pinned(castle, [("credits", 5), ("armor", 5)]))
+      == CommandResult { exit_code: 1, stderr: "cabinet: line 15: 'credits' already has place 5\n" }
+    expect run_command(plan, input: pinned(castle, [("credits", 6)])) == CommandResult {
+      exit_code: 1,
+      stderr: "cabinet: line 8: expected a number from 1 to 5, but found '6'\n",
+    }
+
+    expect run_command("fit -", input: pinned(castle, [("gate", 1)])) == CommandResult {
+      exit_code: 1,
+      stderr: "cabinet: line 1: the story has no limit to fit the buffer to\n",
+    }
+  })
+}

@@ -1,5 +1,6 @@
 // Stories and helpers for the other tests.
 import random
+import ./pins { Pins }
 import ./script
 import ./story { Story, Branch, Freeze, Limit, Limits }
 
@@ -84,6 +85,18 @@ pub fn with_random_limits(story: Story, seed: Int) -> Story {
   }
 
   Story(story.machine, story.scenes, Limits { all, are_set: true }, story.pins)
+}
+
+// The same story, with anything from one to all of its scenes pinned. Some keep their own places.
+pub fn with_random_pins(story: Story, seed: Int) -> Story {
+  var pins = Pins {}, rng = random.new(seed + 1)
+  order = if rng.below(4) == 0 { story.script_order() } else { random_order(story, seed) }
+  for _ in 0..pick(edit rng, 1, order.size * pick(edit rng, 1, 2)) {
+    place = rng.below(order.size)
+    pins.by_place[place] = order[place]
+  }
+
+  Story(story.machine, story.scenes, story.limits, pins)
 }
 
 pub fn random_order(story: Story, seed: Int) -> List<Size> {
