@@ -29,7 +29,7 @@ fn read_story(file: cli.FileOrDash) -> Story {
   script.parse(io.reader_or_stdin(file.path()).read_all())
 }
 
-data Answer { text: Text, misses_a_limit: Bool = false }
+data Answer { text: Text, misses_a_limit: Bool = false, misses_a_pin: Bool = false }
 
 fn plan(story: Story, outcome: Outcome) -> Answer {
   claim result.misses_a_limit != verdict.are_all_met(story, outcome.best.survey)
@@ -38,6 +38,7 @@ fn plan(story: Story, outcome: Outcome) -> Answer {
   Answer {
     text: report.plan(Disc(story, best.order), best.survey, outcome.scripted.survey),
     misses_a_limit: not verdict.misses(story, best.survey).is_empty(),
+    misses_a_pin: not story.pins.are_in_place(best.order),
   }
 }
 
@@ -89,7 +90,10 @@ fn run(options: Options) -> Answer {
         arrange.search(story).best.order
       }
 
-      Answer { text: replay.play(Disc(story, order), moves) }
+      Answer {
+        text: replay.play(Disc(story, order), moves),
+        misses_a_pin: not story.pins.are_in_place(order),
+      }
     }
   }
 }
@@ -109,5 +113,11 @@ fn main() -> u8 {
   }
 
   io.with_stdout(add => add(answer.text)) catch e { return complain(3, "output was lost: {e}") }
+  if answer.misses_a_pin and not options.keep_order {
+    io.print_error(
+      "cabinet: the pins weren't used: each order tried with them was worse than the story's own"
+    )
+  }
+
   if answer.misses_a_limit { 4 } else { 0 }
 }

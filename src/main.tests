@@ -652,3 +652,30 @@ test "a bad pin is a mistake in the story, and a good one isn't a limit" with sc
     }
   })
 }
+
+const pins_unused =
+  "cabinet: the pins weren't used: each order tried with them was worse than the story's own\n"
+
+// As it's written, this has no pause. With c between them, a has to wait for b.
+const detour = """
+  track_us 100000
+  buffer_sectors 12
+  scene a place 1
+  frames 1-24 4000
+  then b
+  scene b place 3
+  frames 1-24 4000
+  then c
+  scene c
+  frames 1-240 4000
+  """
+
+test "pins that would make the layout worse aren't used, and it says so" with scenarios {
+  command = each("plan -", "play -", "fit -")
+  story = if command == "fit -" { "max_pause_ms 0\n{detour}" } else { detour }
+  with_tool(() => {
+    as_written = run_command("{command} --keep-order", input: story)
+    expect as_written.exit_code == 0 and as_written.stderr == ""
+    expect run_command(command, input: story) == CommandResult { ..as_written, stderr: pins_unused }
+  })
+}
