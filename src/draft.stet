@@ -6,8 +6,8 @@ import ./story { Story, SceneId, Branch }
 const reach = 32  // how many places a scene may slide in one pass
 const max_passes = 24
 
-// Slides one scene at a time to the place where the hops to and from it strain least. A
-// branch's strain is multiplied by its weight, if it has one.
+// Slides one loose scene at a time to the place where the hops strain least, and keeps the pins in
+// place. A branch's strain is multiplied by its weight, if it has one.
 pub fn tighten(story: Story, order: [SceneId], weights: Map<Branch, F64> = Map()) -> List<SceneId> {
   var draft = Draft(story, order, weights)
   for _ in 0..max_passes {
@@ -16,17 +16,20 @@ pub fn tighten(story: Story, order: [SceneId], weights: Map<Branch, F64> = Map()
     if draft.order == before { break }
   }
 
-  draft.order
+  story.pins.put_in_place(draft.order)
 }
 
 // The head's trip from the end of one scene to the start of another.
 data Hop { from: SceneId, to: SceneId, weight: F64 }
 
+fn Hop.touches(self, scene: SceneId) -> Bool { @from == scene or @to == scene }
+
 type Draft {
-  order: List<SceneId>,
+  order: List<SceneId>,               // of the loose scenes
+  pinned_after: List<List<SceneId>>,  // for each place in `order`, those that lie before the next
 
   // These are by scene.
-  places: List<Size>,  // its position in `order`
+  places: List<Size>,  // its position in `order`, if it's loose
   starts: List<Size>,
   sizes: List<Size>,
   hops: List<List<Hop>>,  // those that it's either end of
@@ -34,9 +37,18 @@ type Draft {
 
 fn Draft.new(story: Story, order: [SceneId], weights: Map<Branch, F64>) -> Draft {
   sizes = story.scene_sectors()
-  var places = List.filled(order.size, Size(0)), hops = List.filled(order.size, List<Hop>())
-  for place, from in order {
-    places[from] = place
+  placed = story.pins.put_in_place(order)
+  var loose = List<SceneId>(), pinned_after = List<List<SceneId>>()
+  var places = List.filled(placed.size, Size(0)), hops = List.filled(placed.size, List<Hop>())
+  for place, from in placed {
+    if not story.pins.by_place.has(place) {
+      places[from] = loose.size
+      loose.push(from)
+      pinned_after.push([])
+    } else if not loose.is_empty() {
+      pinned_after[loose.size - 1].push(from)
+    }
+
     for to in story.scenes[from].branches() {
       if to == from { continue }  // No move changes that hop's length.
       hop = Hop { from, to, weight: weights.get(Branch { from, to }) else 1.0 }
@@ -45,7 +57,7 @@ fn Draft.new(story: Story, order: [SceneId], weights: Map<Branch, F64>) -> Draft
     }
   }
 
-  Draft { order, places, starts: Layout(sizes, order).starts, sizes, hops }
+  Draft { order: loose, pinned_after, places, starts: Layout(sizes, placed).starts, sizes, hops }
 }
 
 fn Draft.slide(edit self, scene: SceneId) {
@@ -76,27 +88,36 @@ fn Draft.move_to(edit self, scene: SceneId, place: Size) {
   while @places[scene] != place { @trade_places(scene, @neighbor(scene, place)) }
 }
 
-// The two have to be neighbors, so that no other scene moves.
+// The two have to be neighbors, so that no other scene moves but the pinned ones between them.
+// Those keep their places, but not their sectors.
 fn Draft.trade_places(edit self, a: SceneId, b: SceneId) {
   (inner, outer) = if @places[a] < @places[b] { (a, b) } else { (b, a) }
-  @starts[outer] = @starts[inner]
-  @starts[inner] += @sizes[outer]
+  shift = @sizes[outer] - @sizes[inner]
+  for pinned in @pinned_after[@places[inner]] { @starts[pinned] += shift }
+  (@starts[inner], @starts[outer]) = (@starts[outer] + shift, @starts[inner])
   @order.swap(@places[a], @places[b])
   @places.swap(a, b)
 }
 
-// The strain on all the hops that touch either scene. It's the square of a hop's length, since the
-// buffer can hide several short seeks but not one long one.
+// The strain on all the hops that trading the two would change. It's the square of a hop's length,
+// since the buffer can hide several short seeks but not one long one.
 fn Draft.strain(self, a: SceneId, b: SceneId) -> F64 {
   var total = 0.0
-  for hop in @hops[a] { total += hop.weight * @length(hop).powi(2) }
+  for hop in @hops[a] { total += @hop_strain(hop) }
   for hop in @hops[b] {
-    if hop.from != a and hop.to != a { total += hop.weight * @length(hop).powi(2) }
+    if not hop.touches(a) { total += @hop_strain(hop) }
+  }
+
+  // A hop between two of these counts twice, but a trade doesn't change its length.
+  for pinned in @pinned_after[min(@places[a], @places[b])] {
+    for hop in @hops[pinned] {
+      if not hop.touches(a) and not hop.touches(b) { total += @hop_strain(hop) }
+    }
   }
 
   total
 }
 
-fn Draft.length(self, hop: Hop) -> F64 {
-  F64(@starts[hop.to] - @starts[hop.from] - @sizes[hop.from])
+fn Draft.hop_strain(self, hop: Hop) -> F64 {
+  hop.weight * F64(@starts[hop.to] - @starts[hop.from] - @sizes[hop.from]).powi(2)
 }

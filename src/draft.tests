@@ -58,3 +58,21 @@ test "the branch with more weight gets the place after its scene" {
   weights = Map.of_pairs([(Branch { from: 0, to }, 2.0)])
   expect tighten(story, story.script_order(), weights) == [0, to, 3 - to]
 }
+
+test "around pins, tightening ends where moving any one loose scene wouldn't help" (seed: u32) {
+  story = samples.with_random_pins(samples.random_story(seed, 9), seed)
+  before = samples.random_order(story, seed)
+  after = tighten(story, before)
+  expect after.sorted() == story.script_order() and story.pins.are_in_place(after)
+  expect total_strain(story, after) <= total_strain(story, story.pins.put_in_place(before))
+
+  loose = story.pins.loose_scenes(after)
+  for from in 0..loose.size {
+    for to in 0..loose.size {
+      var moved = copy loose
+      scene = moved.remove(from)
+      moved.insert(to, scene)
+      expect total_strain(story, story.pins.put_in_place(moved)) >= total_strain(story, after)
+    }
+  }
+}

@@ -43,3 +43,10 @@ test "$1" -gt 500
 sed "s/^on right $2\$/& within 125 ms/" slow > limited
 "$PROGRAM" plan limited > plan
 test "$(tail -1 plan)" = 'Every limit is met.'
+
+# The search works around pins, and brings the scenes that lead to one close enough to meet a limit.
+sed -e 's/^scene room0$/& place 1/' -e 's/^scene room500$/& place 800/' \
+  -e 's/^on [a-z]* room500$/& within 125 ms/' story > pinned
+"$PROGRAM" plan pinned > plan
+test "$(sed -n '2p; 801p' plan | awk '{ printf "%s ", $1 }')" = 'room0 room500 '
+test "$(tail -1 plan)" = 'Every limit is met.'
