@@ -4,6 +4,7 @@ import parallel
 import random
 import ./disc { Disc }
 import ./draft
+import ./pins { Pins }
 import ./story { Story, SceneId, Branch, Freeze }
 import ./survey { Survey }
 import ./verdict { score }
@@ -177,13 +178,15 @@ fn refine(story: Story, aim: Aim, take start: Trial, effort: Int) -> Trial {
 
   claim is_true_trial(story, result)
 
+  if story.scenes.size - story.pins.by_place.size < 2 { return start }  // Nothing can move.
   var best = copy start, current = start, rng = random.new(0), spent = 0
   for _ in 0..max_rounds {
     invariant is_true_trial(story, best)
 
     if best.survey.total() == 0 or spent + moves_per_round * best.survey.steps > effort { break }
     sore = sore_branches(story, aim, current.survey)
-    orders = List.filled_by(moves_per_round, _ => propose(current.order, sore, edit rng))
+    orders =
+      List.filled_by(moves_per_round, _ => propose(story.pins, current.order, sore, edit rng))
     trials = parallel.map(orders, order => try_with_pins(story, order))
     spent += trials.sum(trial => trial.survey.steps)
     winner = best_of(story, aim, trials)
@@ -220,19 +223,25 @@ fn behind_misses(story: Story, survey: Survey) -> List<Branch> {
   late + branches.filter(branch => forks.has(branch.from))
 }
 
-// Half of the moves bring the two ends of a sore branch closer, and the rest are blind.
-fn propose(order: [SceneId], sore: [Branch], edit rng: random.Rng) -> List<SceneId> {
-  var from = rng.below(order.size), to = rng.below(order.size)
+// A new order for the loose scenes. Half of the moves bring the two ends of a sore branch closer,
+// and the rest are blind.
+fn propose(pins: Pins, order: [SceneId], sore: [Branch], edit rng: random.Rng) -> List<SceneId> {
+  loose = pins.loose_scenes(order)
+  var from = rng.below(loose.size), to = rng.below(loose.size)
   if rng.below(2) == 0 and rng.choice(sore) is some(branch) {
     ends = [branch.from, branch.to].map(scene => order.find(scene) else panic("it's on the disc"))
-    mover = rng.below(2)
-    from = ends[mover]
-    to = (ends[1 - mover] + rng.below(5) - 2).clamp(0, order.size - 1)
+    var mover = rng.below(2)
+    if pins.by_place.has(ends[mover]) { mover = 1 - mover }
+
+    // If both ends are pinned, what's left to change is the scenes beside them.
+    spots = ends.map(place => min(pins.loose_scenes(order[..place]).size, loose.size - 1))
+    from = spots[mover]
+    to = (spots[1 - mover] + rng.below(5) - 2).clamp(0, loose.size - 1)
   }
 
   // Neighbors often belong together, so up to three scenes move as one.
-  end = min(from + 1 + rng.below(3), order.size)
-  rest = order[..from] + order[end..]
+  end = min(from + 1 + rng.below(3), loose.size)
+  rest = loose[..from] + loose[end..]
   at = min(to, rest.size)
-  rest[..at] + order[from..end] + rest[at..]
+  rest[..at] + loose[from..end] + rest[at..]
 }

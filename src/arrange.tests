@@ -151,3 +151,31 @@ test "the example can begin with its opening and end with its ending" {
   expect story.machine.ms_of(best.survey.start_up) == 42
   expect story.machine.ms_of(best.survey.total()) <= 250
 }
+
+// As with tiny stories, the search doesn't promise this.
+test "with all but a few of the example's scenes pinned, it finds the best order for the rest" {
+  set_time_limit(120s)
+  loose = [0, 5, 7, 9].first_items(each(0, 1, 2, 4)).map(id => SceneId(id))
+  free = script.parse(teapot)
+  var pins = Pins {}
+  for place, scene in draft.tighten(free, free.script_order()).reversed() {
+    if not loose.has(scene) { pins.by_place[place] = scene }
+  }
+
+  story = Story(free.machine, free.scenes, free.limits, pins)
+  least = all_orders(loose).map(order => try_with_pins(story, order).survey.total()).min()
+  best = search(story, effort: 3_000_000).best
+  expect plainly_keeps_pins(story, best.order) and best.survey.total() == least
+}
+
+test "a move for a sore branch takes its loose end to its pinned one" {
+  pins = Pins { by_place: Map.of_pairs([(0, 0)]) }
+  order = List.filled_by(100, id => SceneId(id))
+  sore = [each(Branch { from: 0, to: 99 }, Branch { from: 99, to: 0 })]
+  var rng = random.new(0)
+  moves = List.filled_by(200, _ => pins.put_in_place(propose(pins, order, sore, edit rng)))
+  expect moves.all(moved => moved.sorted() == order)
+
+  // Half of them aren't blind.
+  expect moves.count(moved => moved[..4].has(99)) > 80
+}
