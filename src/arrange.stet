@@ -35,8 +35,11 @@ fn try_with_pins(story: Story, proposed: [SceneId]) -> Trial {
   try_order(story, story.pins.put_in_place(proposed))
 }
 
+// It has its own order's survey, and its pins are in place.
 spec fn is_true_trial(story: Story, trial: Trial) -> Bool {
-  try_order(story, trial.order) returns _ and identical(trial, try_order(story, trial.order))
+  try_order(story, trial.order) returns _
+    and identical(trial, try_order(story, trial.order))
+    and story.pins.are_in_place(trial.order)
 }
 
 pub fn run(story: Story, keeps_order: Bool) -> Outcome {
@@ -61,6 +64,22 @@ pub fn search(story: Story, effort: Int = default_effort) -> Outcome {
   claim result.best.order == result.scripted.order
     or not story.pins.are_in_place(result.scripted.order)
     or score(story, result.best.survey) < score(story, result.scripted.survey)
+
+  // The pins are in place, unless the designer's order is kept because it beats what was found.
+  claim story.pins.are_in_place(result.best.order)
+    or (result.best.order == result.scripted.order
+      and last should_replace(_, _, rival) returned _
+      and story.pins.are_in_place(rival.order)
+      and score(story, result.scripted.survey) < score(story, rival.survey))
+
+  // A small story does without its pins only if every order that has them is worse.
+  claim if story.scenes.size <= 5 and not story.pins.are_in_place(result.best.order) {
+    every order in all_orders(story.script_order()) {
+      if story.pins.are_in_place(order) {
+        score(story, result.scripted.survey) < score(story, try_order(story, order).survey)
+      }
+    }
+  }
 
   // If a small story has a limit or a pin, no order that has its pins in place is better.
   claim if (story.limits.are_set or story.pins.are_set()) and story.scenes.size <= 5 {

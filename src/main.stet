@@ -33,6 +33,7 @@ data Answer { text: Text, misses_a_limit: Bool = false, misses_a_pin: Bool = fal
 
 fn plan(story: Story, outcome: Outcome) -> Answer {
   claim result.misses_a_limit != verdict.are_all_met(story, outcome.best.survey)
+  claim result.misses_a_pin != story.pins.are_in_place(outcome.best.order)
 
   best = outcome.best
   Answer {
@@ -61,6 +62,11 @@ fn fit_buffer(story: Story, keeps_order: Bool) -> Answer {
   Answer { ..answer, text: "A buffer of {found.sectors()} sectors is enough.\n\n{answer.text}" }
 }
 
+spec fn is_pinned_or_as_written(disc: Disc) -> Bool {
+  disc.story.pins.are_in_place(disc.layout.order)
+    or disc.layout.order == range_list(0, disc.story.scenes.size)
+}
+
 fn run(options: Options) -> Answer {
   // A plan's figures are those of the layout that it prints, and of the story's own order.
   claim before report.plan(disc, found, scripted) {
@@ -74,6 +80,10 @@ fn run(options: Options) -> Answer {
     own_excess = verdict.total_excess(disc.story, scripted)
     excess < own_excess or (excess == own_excess and found.total() <= scripted.total())
   }
+
+  // No scene is moved unless every pin is in place, in a plan or in a game.
+  claim before report.plan(disc, _, _) { is_pinned_or_as_written(disc) }
+  claim before replay.play(disc, _) { is_pinned_or_as_written(disc) }
 
   match options.command {
     :plan(file) => {

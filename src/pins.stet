@@ -7,6 +7,8 @@ pub data Pins { by_place: Map<Size, SceneId> = Map() }
 pub fn Pins.are_set(self) -> Bool { not @by_place.is_empty() }
 
 pub fn Pins.are_in_place(self, order: [SceneId]) -> Bool {
+  claim result == every place, scene in @by_place { place < order.size and order[place] == scene }
+
   @by_place.all((place, scene) => order.get(place) == scene)
 }
 
@@ -18,9 +20,16 @@ pub fn Pins.loose_scenes(self, order: [SceneId]) -> List<SceneId> {
 // Puts each pinned scene in its place, whether or not `order` has it. The loose scenes fill the
 // other places, and keep their order.
 pub fn Pins.put_in_place(self, order: [SceneId]) -> List<SceneId> {
+  claim @are_in_place(result)
+
   loose = @loose_scenes(order)
+  size = loose.size + @by_place.size
+  if @by_place.any((place, _) => place >= size) { panic("every pin is on the disc") }
   var placed = List<SceneId>(), used = 0
-  for place in 0..loose.size + @by_place.size {
+  for place in 0..size {
+    invariant placed.size == place
+    invariant every at, scene in @by_place { at >= place or placed[at] == scene }
+
     if @by_place.get(place) is some(scene) {
       placed.push(scene)
     } else {
