@@ -90,3 +90,68 @@ README.md or NOTES.md allows each of these, but they could hurt. The first two u
 5. **README.md's way to make sure of a pin can change the game.** It says to write the scene in that
    position. For `place 1`, or a pin on the opening, that makes another scene begin the game, with
    no complaint if every scene can still be reached. So those pins can't be made sure of.
+
+## 2027-01-08, a second look at the same code (b4412db)
+No new bug was found. The program hasn't changed, so the bug and the five points above still stand.
+This review looked at larger stories, `play`, damaged input, and the gaps that the first didn't try.
+
+### What was tried
+- 400 random stories of 6 to 14 scenes, on discs from 1 to 1,000 frames a second. Naming the scenes
+  after keywords, renumbering the frames and giving each its own line changed no order or total.
+- In 370 of them, pinning every scene where `plan` had put it gave the same bytes. So did running on
+  one core (31 stories), and a limit never left a worse layout than no limit did (187 stories). The
+  other 30 stopped at the difference in point 4.
+- 4,440 games of up to 40 scenes on those discs, arranged and as written. Each took the route that
+  was pressed, even at a choice's first or last millisecond, with its frames in order and its clock
+  adding up. Every pause and stall was within the plan's figures.
+- The example cut short at every byte, and with 10,000 random slips. None panicked, and each refusal
+  of a slip named a line. A cut that leaves a valid story is planned as that story.
+- A story given twice, one after another, UTF-16, CR line ends, and every Unicode space and control
+  character. Links, folders, pipes, odd file names, closed input and output, and malformed moves.
+- `fit` on five stories from four starting sizes, which agreed on the size. For the example with
+  `max_pause_ms 0` it says 203, and of the sizes from 150 to 229, just those from 203 serve.
+- Menus of up to 300 clips, mazes, loops, a shared game-over scene, and a chain of a million scenes.
+
+### For the owner to decide
+README.md or NOTES.md allows each of these, and the ticket on limits accepted a search that misses
+the best order, and exact figures for costly stories. What's new is how much they can cost.
+
+1. **A scene can wait seconds to begin, and gain nothing by it.** Here `plan` exits 4, with
+   `gate to storm pauses 2500 ms, over its limit of 250 ms.`
+
+       buffer_sectors 1024
+       scene gate
+         frames 1-48 12000
+         choice at 25 for 1000 ms
+         on left storm within 250 ms
+         then hall
+       scene hall
+         frames 1-48 12000
+       scene storm
+         frames 1-240 12000
+         frames 241-720 40000
+
+   The storm waits for a full buffer, as NOTES.md says, but its light first ten seconds would have
+   filled it anyway. Make frames 241-720 a scene of their own, and that pause is 0. With
+   `--keep-order left@0`, both games first stall after frame 363, and the split one ends 2,667 ms
+   sooner. With 2,048 sectors the pause is 6,042 ms. Should a scene wait only if that spares a stall?
+2. **`fit` gives up when the buffer is too large.** For that story it says
+   `No buffer that was tried meets every limit.`, since it tries only 1,024 sectors and up. Yet 256
+   serves, and from there `fit` finds 20. A designer would take the message to mean that the buffer
+   is too small. Should `fit` try smaller sizes before it gives up?
+3. **One "play again" button spoils a large story's layout, with no warning.** In the first story of
+   test/large.sh, add `on again room0` to room999. The total goes from 0 to 95,875 ms, with pauses
+   of up to 11 s. With `max_pause_ms 250`, 76 limits are missed. Yet the order room0, room999,
+   room1, room998 and so on, each followed by its mishap, adds up to 834 ms and meets them all, as
+   pinning it shows. With 200 rooms, the totals are 6,000 ms and 125.
+4. **A second button to the same scene can worsen the layout.** It adds no branch, but giving each
+   choice one changed the order or the total of 30 of the 400 random stories. The total was worse in
+   20, by up to 12%, and better in none. That fits README.md's warning of a shorter search, but
+   these have only 6 to 14 scenes, of at most 60 frames.
+5. **A large buffer can make planning slow, which README.md doesn't mention.** Take three scenes,
+   r0 to r2, of 7,200, 7,224 and 7,248 frames sized `24000 9000 9000`. Each has a choice that's open
+   from its first frame to its last, a button to each of the others, and a `then` to itself. `plan`
+   takes 0.03 s with 4,096 sectors, and 71 s and 3 GB with 65,536, which is hardly a small buffer.
+   Unlike the bug above, it needs no limit, and takes 62 s even with `--keep-order`. Two other
+   shapes are slow at the default size: a still menu of 300 two-minute clips that's held for 30 s
+   takes 48 s, and test/large.sh's first story takes 41 s with 10,000 scenes and 165 s with 20,000.
