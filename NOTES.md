@@ -1,9 +1,7 @@
 # Notes
 
 ## Open questions
-These readings were chosen without the owner.
-
-- **Should a pin hold even if that makes the layout worse than the story's own order?** No. The ticket on pins asks for them even where they shorten no pause, but it doesn't lift rule 7. So if the best order that's found with the pins in place is worse, the scenes all stay as they're written, and a line on standard error says so. That can happen at the size that `fit` finds, too. If pins should win, rule 7 has to compare only with orders that have them in place.
+None.
 
 ## Rules that must always hold
 1. Frames play in order, and never come from a branch that I didn't choose.
@@ -15,7 +13,6 @@ These readings were chosen without the owner.
 7. Arranging never leaves more excess than my own order, nor, with equal excess, a larger total.
 8. When I'm told that every limit is met, no player meets a pause or stall over its limit.
 9. Wherever it lies on the disc, the scene that I wrote first begins the game.
-10. A story without pins keeps the answers and the speed that it had before there were pins.
 
 ## Other rules
 - The disc turns at a steady speed, locked to the picture, with the same number of sectors on every turn.
