@@ -679,3 +679,81 @@ test "pins that would make the layout worse aren't used, and it says so" with sc
     expect run_command(command, input: story) == CommandResult { ..as_written, stderr: pins_unused }
   })
 }
+
+// The written order meets this limit with 90 sectors, but one with hall second needs 102.
+fn pinned_leap(buffer_sectors: Int) -> Text {
+  pinned(leap, [("hall", 2)])
+    .replace("buffer_sectors 96", "buffer_sectors {buffer_sectors}\nmax_pause_ms 42")
+    .replace(" within 0 ms", "")
+}
+
+test "fit doesn't give up a pin to save buffer" with scenarios {
+  with_tool(() => {
+    expect run_command("fit -", input: pinned_leap(256)) == CommandResult {
+      stdout: """
+        A buffer of 102 sectors is enough.
+
+        scene  frames   sectors  tracks  stall ms
+        gate     1-48     0-287     0-8         0
+        hall     1-72   288-719    9-22         0
+        moat     1-24   720-863   22-26         0
+        drain    1-48  864-1151   27-35         0
+
+        from   on         to     pause ms
+        gate   dive       drain         0
+        gate   jump       hall          0
+        gate   (timeout)  moat          0
+        moat   (always)   gate          0
+        drain  (always)   gate          0
+
+        The first picture takes 42 ms.
+        The longest pauses and stalls add up to 0 ms.
+        In the story's own order, they add up to 0 ms.
+        Every limit is met.
+
+        """,
+    }
+  })
+}
+
+test "fit says when no buffer serves with the pins in place" with scenarios {
+  with_tool(() => {
+    expect run_command("fit -", input: pinned_leap(6)) == CommandResult {
+      exit_code: 4,
+      stdout: "No buffer that was tried meets every limit with the pins in place.\n",
+    }
+  })
+}
+
+test "fit ignores the pins with --keep-order" with scenarios {
+  storm = "buffer_sectors 20\nmax_stall_ms 0\nscene storm place 1\nframes 1-240 40000\n"
+  with_tool(() => {
+    expect run_command("fit - --keep-order", input: pinned_leap(6)) == CommandResult {
+      stdout: """
+        A buffer of 90 sectors is enough.
+
+        scene  frames   sectors  tracks  stall ms
+        gate     1-48     0-287     0-8         0
+        moat     1-24   288-431    9-13         0
+        drain    1-48   432-719   13-22         0
+        hall     1-72  720-1151   22-35         0
+
+        from   on         to     pause ms
+        gate   dive       drain      0-42
+        gate   jump       hall       0-42
+        gate   (timeout)  moat          0
+        moat   (always)   gate          0
+        drain  (always)   gate          0
+
+        The first picture takes 42 ms.
+        The longest pauses and stalls add up to 84 ms.
+        In the story's own order, they add up to 84 ms.
+        Every limit is met.
+
+        """,
+    }
+
+    expect run_command("fit - --keep-order", input: storm)
+      == CommandResult { exit_code: 4, stdout: "No buffer that was tried meets every limit.\n" }
+  })
+}
