@@ -4,7 +4,8 @@ import ./machine { Machine }
 import ./samples
 import ./script
 
-// Whether no player meets a freeze that's over its limit, on the disc that `plan` would lay out.
+// Whether the disc that `plan` would lay out has the pins that were asked for, and no player meets
+// a freeze on it that's over its limit.
 fn plainly_serves(story: Story, sectors: Int, keeps_order: Bool) -> Bool {
   if story.scenes.any(scene => scene.frames.any(frame => frame.sectors > sectors)) { return false }
   resized = Story(
@@ -14,6 +15,8 @@ fn plainly_serves(story: Story, sectors: Int, keeps_order: Bool) -> Bool {
     story.pins,
   )
   order = if keeps_order { story.script_order() } else { arrange.search(resized).best.order }
+  misses_a_pin = story.pins.by_place.any((place, scene) => order[place] != scene)
+  if misses_a_pin and not keeps_order { return false }
   found = plain_survey(Disc(resized, order))
   story.limits.all.all(limit => plain_excess(story, found, limit) == 0)
 }
@@ -22,7 +25,13 @@ test "the size serves, one less doesn't, and it's no more than the first multipl
   seed: u32,
   keeps_order: Bool,
 ) {
-  story = samples.with_random_limits(samples.random_story(seed, 3), seed)
+  unpinned = samples.with_random_limits(samples.random_story(seed, 3), seed)
+  for story in [unpinned, samples.with_random_pins(unpinned, seed)] {
+    check_size(story, keeps_order)
+  }
+}
+
+fn check_size(story: Story, keeps_order: Bool) {
   first = [1, 2, 4, 8, 16]
     .map(multiple => multiple * story.machine.buffer_sectors)
     .filter(sectors => plainly_serves(story, sectors, keeps_order))

@@ -49,6 +49,9 @@ fn fit_buffer(story: Story, keeps_order: Bool) -> Answer {
     disc.story.limits == story.limits and verdict.are_all_met(disc.story, figures)
   }
 
+  // That plan has all the story's pins in place too, unless it was told to move no scene.
+  claim before report.plan(disc, _, _) { keeps_order or story.pins.are_in_place(disc.layout.order) }
+
   if not story.limits.are_set {
     fail script.Mistake { line: 1, message: "the story has no limit to fit the buffer to" }
   }
