@@ -13,6 +13,7 @@ None.
 7. Arranging never leaves more excess than my own order, nor, with equal excess, a larger total.
 8. When I'm told that every limit is met, no player meets a pause or stall over its limit.
 9. Wherever it lies on the disc, the scene that I wrote first begins the game.
+10. When `fit` says that a buffer is enough, its plan meets every limit and, without `--keep-order`, has every pin in place.
 
 ## Other rules
 - The disc turns at a steady speed, locked to the picture, with the same number of sectors on every turn.
@@ -28,7 +29,7 @@ None.
 - The head finishes a read that it has begun, even for a branch that has just been ruled out.
 - A layout is judged by its total excess over the limits, in ticks, and then by the total of each branch's longest pause and each scene's longest stall. The wait for the first picture isn't counted, and has no limit.
 - Lines of one scene that lead to the same scene are one branch, with the tightest of their limits. A line's own limit replaces `max_pause_ms`, even if it's looser. That setting is a limit even in a story with no branch.
-- `scene NAME place N` pins a scene as the Nth on the disc. `plan`, `play` and `fit` put it there, unless that breaks rule 7 or `--keep-order` is given. A pin isn't a limit.
+- `scene NAME place N` pins a scene as the Nth on the disc. `plan` and `play` put it there, unless every order that's tried with the pins breaks rule 7, or `--keep-order` is given. A pin isn't a limit.
 - A place is from 1 to the number of scenes, and only one scene can have it. Anything else is a mistake on that heading's line, or the later one's, even with `--keep-order`.
 - A story with a limit or a pin, and at most five scenes, gets the best order that has its pins in place. Among equals, the scene written earlier wins at the first difference. Any other story gets a search, which moves the scenes that aren't pinned, and may miss the best.
 - Misses are listed by greatest excess. Ties go branches first, by their first rows in the table, even if that row's line has no limit, and then stalls, in the story's order.

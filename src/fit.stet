@@ -1,5 +1,5 @@
 // Sizes the buffer. A larger one can add a pause, and each size gets its own layout, so the sizes
-// that meet every limit needn't be one range. This finds the lower end of one such range.
+// that serve needn't be one range. This finds the lower end of one such range.
 import ./arrange { Outcome }
 import ./machine { Amount, max_amount }
 import ./story { Story }
@@ -12,16 +12,19 @@ pub data Fit { story: Story, outcome: Outcome }
 
 pub fn Fit.sectors(self) -> Amount { @story.machine.buffer_sectors }
 
-// This is none unless the size serves: it holds every frame, and its plan meets every limit.
+// This is none unless the size serves: it holds every frame, and its plan meets every limit and has
+// every pin in place. Pins don't count when the story's order is kept.
 fn try_size(story: Story, sectors: Amount, keeps_order: Bool) -> Fit? {
   claim (result is not none)
     == (story.with_buffer(sectors) is some(tried)
-      and verdict.are_all_met(tried, arrange.run(tried, keeps_order).best.survey))
+      and verdict.are_all_met(tried, arrange.run(tried, keeps_order).best.survey)
+      and (keeps_order or story.pins.are_in_place(arrange.run(tried, keeps_order).best.order)))
   claim if result is some(fit) { fit.sectors() == sectors and fit.is_true(story, keeps_order) }
 
   resized = try story.with_buffer(sectors)
   outcome = arrange.run(resized, keeps_order)
   if not verdict.misses(resized, outcome.best.survey).is_empty() { return none }
+  if not keeps_order and not story.pins.are_in_place(outcome.best.order) { return none }
   Fit { story: resized, outcome }
 }
 
@@ -33,6 +36,7 @@ spec fn Fit.is_true(self, story: Story, keeps_order: Bool) -> Bool {
     and arrange.run(@story, keeps_order) returns _
     and identical(@outcome, arrange.run(@story, keeps_order))
     and verdict.are_all_met(@story, @outcome.best.survey)
+    and (keeps_order or story.pins.are_in_place(@outcome.best.order))
 }
 
 spec fn fails_to_serve(story: Story, sectors: Int, keeps_order: Bool) -> Bool {

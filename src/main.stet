@@ -56,9 +56,17 @@ fn fit_buffer(story: Story, keeps_order: Bool) -> Answer {
     fail script.Mistake { line: 1, message: "the story has no limit to fit the buffer to" }
   }
 
-  found = fit.run(story, keeps_order) else return Answer {
-    text: "No buffer that was tried meets every limit.\n",
-    misses_a_limit: true,
+  found = fit.run(story, keeps_order) else {
+    with_pins = if story.pins.are_set() and not keeps_order {
+      " with the pins in place"
+    } else {
+      ""
+    }
+
+    return Answer {
+      text: "No buffer that was tried meets every limit{with_pins}.\n",
+      misses_a_limit: true,
+    }
   }
 
   answer = plan(found.story, found.outcome)

@@ -671,12 +671,22 @@ const detour = """
   """
 
 test "pins that would make the layout worse aren't used, and it says so" with scenarios {
-  command = each("plan -", "play -", "fit -")
-  story = if command == "fit -" { "max_pause_ms 0\n{detour}" } else { detour }
+  command = each("plan -", "play -")
   with_tool(() => {
-    as_written = run_command("{command} --keep-order", input: story)
+    as_written = run_command("{command} --keep-order", input: detour)
     expect as_written.exit_code == 0 and as_written.stderr == ""
-    expect run_command(command, input: story) == CommandResult { ..as_written, stderr: pins_unused }
+    expect run_command(command, input: detour)
+      == CommandResult { ..as_written, stderr: pins_unused }
+  })
+}
+
+// The seek across c takes longer than a plays for, whatever the buffer.
+test "fit accepts no buffer that meets the limits only without the pins" with scenarios {
+  with_tool(() => {
+    expect run_command("fit -", input: "max_pause_ms 0\n{detour}") == CommandResult {
+      exit_code: 4,
+      stdout: "No buffer that was tried meets every limit with the pins in place.\n",
+    }
   })
 }
 
