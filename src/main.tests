@@ -767,3 +767,101 @@ test "fit ignores the pins with --keep-order" with scenarios {
       == CommandResult { exit_code: 4, stdout: "No buffer that was tried meets every limit.\n" }
   })
 }
+
+// The storm's frames are to follow.
+const storm_ahead = """
+  buffer_sectors 1024
+  scene gate
+  frames 1-48 12000
+  choice at 25 for 1000 ms
+  on left storm within 250 ms
+  then hall
+  scene hall
+  frames 1-48 12000
+  scene storm
+
+  """
+
+test "a scene doesn't wait for a buffer that its light opening would fill" with scenarios {
+  story = storm_ahead + "frames 1-240 12000\nframes 241-720 40000\n"
+  with_tool(() => {
+    expect run_command("plan -", input: story) == CommandResult {
+      stdout: """
+        scene  frames    sectors  tracks  stall ms
+        gate     1-48      0-287     0-8         0
+        hall     1-48    288-575    9-17         0
+        storm   1-720  576-11615  18-362      9917
+
+        from  on         to     pause ms
+        gate  left       storm         0
+        gate  (timeout)  hall          0
+
+        The first picture takes 42 ms.
+        The longest pauses and stalls add up to 9917 ms.
+        In the story's own order, they add up to 9917 ms.
+        Every limit is met.
+
+        """,
+    }
+  })
+}
+
+test "a scene with a heavy opening waits" with scenarios {
+  story = storm_ahead + "frames 1-48 40000\nframes 49-240 4000\nframes 241-250 600000\n"
+  with_tool(() => {
+    expect run_command("play - left@0 --keep-order", input: story) == CommandResult {
+      stdout: """
+           ms  event
+            0  pause of 42 ms
+           42  gate 1-24
+         1042  the choice opens
+         1042  gate 25
+         1084  left is taken
+         1084  gate 26-48
+         2042  pause of 584 ms
+         2625  storm 1-243
+        12750  stall of 1000 ms
+        13750  storm 244
+        13792  stall of 1000 ms
+        14792  storm 245
+        14834  stall of 959 ms
+        15792  storm 246
+        15834  stall of 959 ms
+        16792  storm 247
+        16834  stall of 1000 ms
+        17834  storm 248
+        17875  stall of 959 ms
+        18834  storm 249
+        18875  stall of 1000 ms
+        19875  storm 250
+        19917  the end
+
+        """,
+    }
+  })
+}
+
+test "a scene waits if that saves it from stalling" with scenarios {
+  story = storm_ahead + "frames 1-24 12000\nframes 25-120 40000\n"
+  with_tool(() => {
+    expect run_command("plan - --keep-order", input: story) == CommandResult {
+      exit_code: 4,
+      stdout: """
+        scene  frames   sectors  tracks  stall ms
+        gate     1-48     0-287     0-8         0
+        hall     1-48   288-575    9-17         0
+        storm   1-120  576-2639   18-82         0
+
+        from  on         to     pause ms
+        gate  left       storm      1417
+        gate  (timeout)  hall          0
+
+        The first picture takes 42 ms.
+        The longest pauses and stalls add up to 1417 ms.
+        In the story's own order, they add up to 1417 ms.
+        gate to storm pauses 1417 ms, over its limit of 250 ms.
+
+        """,
+    }
+  })
+}
