@@ -6,7 +6,7 @@ import ./buffer { Picture }
 import ./cabinet { Cabinet, Event }
 import ./disc { Disc }
 import ./samples
-import ./story { Choice }
+import ./story { Story, Choice }
 
 // One sector of the buffer. It's empty until the head fills it.
 data Slot { meant_for: Picture, is_ahead: Bool, contents: Picture? = none }
@@ -109,22 +109,51 @@ fn Model.beat(edit self, disc: Disc, capacity: Int) {
   @now += 1
 }
 
-// Tries the whole scene with a buffer that never fills, to see whether any frame would be late.
-fn Model.should_begin(self, disc: Disc) -> Bool {
-  machine = disc.story.machine
-  if @slots.all(slot => slot.contents is not none)
-      and @wish(disc) is some((picture, false))
-      and @slots.size + @platter.count(sector => sector == picture) > machine.buffer_sectors {
-    return true
-  }
+// The head is ready for a frame of the current scene, and finds no room for it.
+fn Model.is_blocked(self, disc: Disc) -> Bool { @read is none and @lacks_room(disc) }
 
+fn Model.lacks_room(self, disc: Disc) -> Bool {
+  @wish(disc) is some((picture, false))
+    and @slots.size + @platter.count(sector => sector == picture)
+      > disc.story.machine.buffer_sectors
+}
+
+// Tries the whole scene with a buffer that never fills, to see whether any frame would be late.
+fn Model.would_keep_up(self, disc: Disc) -> Bool {
   var trial = copy self
   for index in 0..disc.story.scenes[@scene].frames.size {
     if not trial.is_in(index) { return false }
-    for _ in 0..machine.sectors_per_tick { trial.beat(disc, 1_000_000) }
+    for _ in 0..disc.story.machine.sectors_per_tick { trial.beat(disc, 1_000_000) }
   }
 
   true
+}
+
+// Plays the scene with the real buffer, to see whether the head is blocked before a frame is late.
+fn Model.would_fill_up(self, disc: Disc) -> Bool {
+  var trial = copy self
+  while trial.is_in(trial.shown) {
+    _ = trial.show()
+    for _ in 0..disc.story.machine.sectors_per_tick {
+      if trial.is_blocked(disc) { return true }
+      trial.beat(disc, disc.story.machine.buffer_sectors)
+    }
+  }
+
+  false
+}
+
+fn Model.should_begin(self, disc: Disc) -> Bool {
+  is_full = @slots.all(slot => slot.contents is not none) and @lacks_room(disc)
+  is_full or @would_keep_up(disc) or @would_fill_up(disc)
+}
+
+fn Model.show(edit self) -> Picture {
+  due = Picture { scene: @scene, index: @shown }
+  picture = @slots_for(due, false)[0].contents else panic("it's in")
+  @slots.retain(slot => slot.is_ahead or slot.meant_for != due)
+  @shown += 1
+  picture
 }
 
 pub fn Model.step(edit self, disc: Disc) -> Event {
@@ -144,10 +173,7 @@ pub fn Model.step(edit self, disc: Disc) -> Event {
 
   var event = if is_over { Event.held } else { Event.frozen }
   if not is_over and @is_in(@shown) and (@shown > 0 or @should_begin(disc)) {
-    due = Picture { scene: @scene, index: @shown }
-    event = :shown(@slots_for(due, false)[0].contents else panic("it's in"))
-    @slots.retain(slot => slot.is_ahead or slot.meant_for != due)
-    @shown += 1
+    event = :shown(@show())
   }
 
   if @open_choice(disc) is not none and event != :frozen { @ticks_spent += 1 }
@@ -157,7 +183,14 @@ pub fn Model.step(edit self, disc: Disc) -> Event {
 }
 
 test "the cabinet does what the plain one does, tick for tick" (seed: u32) {
-  story = samples.random_story(seed)
+  compare_games(samples.random_story(seed), seed)
+}
+
+test "it does so when scenes have light and heavy stretches" (seed: u32) {
+  compare_games(samples.uneven_story(seed), seed)
+}
+
+fn compare_games(story: Story, seed: u32) {
   disc = Disc(story, samples.random_order(story, seed))
   var cabinet = Cabinet(disc), model = Model(disc), player = random.new(seed)
   for _ in 0..120 {

@@ -61,6 +61,25 @@ pub fn random_story(seed: Int, max_scenes: Int = 5) -> Story {
   script.parse(text)
 }
 
+// Three scenes that lead to each other. Each has stretches that the head reads faster than they
+// play, and stretches that it can't keep up with, so the buffer fills and drains within a scene.
+pub fn uneven_story(seed: Int) -> Story {
+  var rng = random.new(seed), scenes = ""
+  for id in 0..3 {
+    var sizes = List<Text>()
+    for _ in 0..pick(edit rng, 2, 4) {
+      least = if rng.below(2) == 0 { 1 } else { 6 }
+      sizes += List.filled_by(pick(edit rng, 1, 8), _ => "{least + rng.below(4)}")
+    }
+
+    scenes.add("scene s{id};frames 1-{sizes.size} {sizes.join(" ")};")
+    scenes.add("choice at {sizes.size} for {pick(edit rng, 1, 900)} ms;")
+    scenes.add("on x s{(id + 1) % 3};then s{(id + 2) % 3};")
+  }
+
+  small_story(pick(edit rng, 9, 40), scenes)
+}
+
 // The same story, with that many more ticks for each choice.
 pub fn with_longer_choices(story: Story, ticks: Size) -> Story {
   var scenes = copy story.scenes
