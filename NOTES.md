@@ -22,7 +22,7 @@ None.
 - The first press decides, even during a freeze, and takes effect at the end of its tick. One that's too late is ignored.
 - If a choice outlasts its scene, the last picture is held and the timer runs on. That isn't a pause.
 - A frame takes its room from when the head sets off for it until it goes on screen. The screen's own copy isn't counted.
-- A scene begins when the rest of it would arrive in time if the buffer never filled, or else once the buffer is full. So it can still stall later on.
+- Once its first frame has arrived, a scene begins when the rest of it would arrive in time if the buffer never filled, or when the buffer is full. It also begins when, if it played from then, the head would find no room for one of its frames while all those before that one arrive in time. Room is judged when the head is ready for that frame. So a scene can still stall later on.
 - Once the current scene is all read, the head visits its branches, nearest first, and reads enough of each to cover two turns and a seek back from the start of any later one, within its share of the buffer. After a press it reads only the chosen one. It looks no further than the next scene.
 - That covers a usual trip back, and not the worst. So a pause can remain with room and time to spare, and a larger buffer can even add one.
 - Room is kept for every branch's first frame, and they share the rest of the buffer equally. If the first frames can't all fit, they share all of it, and the head stops at the first frame that has no room.

@@ -156,21 +156,22 @@ fn Cabinet.run_screen(edit self, disc: Disc, scene: Scene) -> Event {
 }
 
 // One clean pause at the cut looks better than a stutter after it. So a scene begins only when the
-// rest of it would arrive in time, or when the buffer is too full for waiting to help.
+// rest of it would arrive in time, or when waiting can't help: the buffer is full, or it would fill
+// before any frame is late.
 fn Cabinet.should_begin(self, disc: Disc, scene: Scene) -> Bool {
   run = @buffer.current
   if run.landed() == scene.frames.size { return true }
   missing = scene.frames[run.landed()]
   if not run.is_arriving and not @buffer.has_room(missing.sectors) { return true }
 
-  machine = disc.story.machine
-  until_read = if run.is_arriving {
-    @head.busy - missing.sectors
+  arrival = if run.is_arriving {
+    @head.busy
   } else {
-    @head.beats_until(machine, disc.first_sector(run.scene, run.landed()))
+    first = disc.first_sector(run.scene, run.landed())
+    @head.beats_until(disc.story.machine, first) + missing.sectors
   }
 
-  until_read + missing.notice <= run.landed() * machine.sectors_per_tick
+  arrival <= disc.story.deadlines[run.scene][run.landed()]
 }
 
 // The tick that shows the cue is the first of the player's time.

@@ -109,9 +109,7 @@ fn Model.beat(edit self, disc: Disc, capacity: Int) {
   @now += 1
 }
 
-// The head is ready for a frame of the current scene, and finds no room for it.
-fn Model.is_blocked(self, disc: Disc) -> Bool { @read is none and @lacks_room(disc) }
-
+// The next frame to read is one of the current scene's, and there's no room for it.
 fn Model.lacks_room(self, disc: Disc) -> Bool {
   @wish(disc) is some((picture, false))
     and @slots.size + @platter.count(sector => sector == picture)
@@ -129,13 +127,14 @@ fn Model.would_keep_up(self, disc: Disc) -> Bool {
   true
 }
 
-// Plays the scene with the real buffer, to see whether the head is blocked before a frame is late.
+// Plays the scene with the real buffer, to see whether the head finds no room before a frame is
+// late.
 fn Model.would_fill_up(self, disc: Disc) -> Bool {
   var trial = copy self
   while trial.is_in(trial.shown) {
     _ = trial.show()
     for _ in 0..disc.story.machine.sectors_per_tick {
-      if trial.is_blocked(disc) { return true }
+      if trial.read is none and trial.lacks_room(disc) { return true }
       trial.beat(disc, disc.story.machine.buffer_sectors)
     }
   }

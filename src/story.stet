@@ -9,6 +9,7 @@ pub type Story {
   pub readonly scenes: List<Scene>,
   pub readonly limits: Limits,
   pub readonly pins: Pins,
+  pub readonly deadlines: List<List<Int>>,  // by scene and frame, for this machine's buffer
 }
   claim every scene in @scenes { is_playable(scene, @machine) }
 
@@ -20,7 +21,8 @@ pub fn Story.new(
 ) -> Story {
   proved require every scene in scenes { is_playable(scene, machine) }
 
-  Story { machine, scenes, limits, pins }
+  deadlines = scenes.map(scene => scene.deadlines(machine))
+  Story { machine, scenes, limits, pins, deadlines }
 }
 
 // The same story with another buffer, or none if that can't hold its largest frame.
@@ -135,6 +137,26 @@ pub fn Scene.work_out_notices(edit self, machine: Machine) {
     later = @frames[at].sectors + max(later - machine.sectors_per_tick, 0)
     @frames[at].notice = later
   }
+}
+
+// For each frame, the last beat at which it may arrive, counting from when the scene begins.
+// Reading straight on, the head then gets it and each later frame in time, until the scene is all
+// read or there's no room for the next.
+fn Scene.deadlines(self, machine: Machine) -> List<Int> {
+  var deadlines = List.filled_by(@frames.size, at => at * machine.sectors_per_tick)
+  var blocker = @frames.size - 1  // the last frame that has to be shown before `next` has room
+  for next in reverse 1..@frames.size {
+    end = @frames[next].offset + @frames[next].sectors
+    while blocker > 0 and end - @frames[blocker].offset <= machine.buffer_sectors { blocker -= 1 }
+
+    // The head is ready for a frame as the one before it arrives. The scene's first frame blocks
+    // none, since it's shown at once.
+    var latest = deadlines[next] - @frames[next].sectors
+    if blocker > 0 { latest = max(latest, blocker * machine.sectors_per_tick - 1) }
+    deadlines[next - 1] = min(deadlines[next - 1], latest)
+  }
+
+  deadlines
 }
 
 pub spec fn Scene.leads_to(self, next: SceneId) -> Bool {
