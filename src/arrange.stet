@@ -90,6 +90,11 @@ pub fn search(story: Story, effort: Int = default_effort) -> Outcome {
     }
   }
 
+  // If nothing could beat the designer's order, no other is drafted, listed or searched for.
+  claim if story.pins.are_in_place(result.scripted.order) and result.scripted.survey.total() == 0 {
+    first_drafts never called and pinned_orders never called and improve never called
+  }
+
   tries_all =
     (story.limits.are_set or story.pins.are_set()) and story.scenes.size <= max_scenes_to_try_all
   orders = if tries_all { pinned_orders(story) } else { first_drafts(story) }
