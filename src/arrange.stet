@@ -81,8 +81,11 @@ pub fn search(story: Story, effort: Int = default_effort) -> Outcome {
     }
   }
 
-  // If a small story has a limit or a pin, no order that has its pins in place is better.
-  claim if (story.limits.are_set or story.pins.are_set()) and story.scenes.size <= 5 {
+  // If a small story has a limit or a pin, no order that has its pins in place is better. A layout
+  // with no freeze needs no comparing, since its score is the least there is.
+  claim if (story.limits.are_set or story.pins.are_set())
+      and story.scenes.size <= 5
+      and result.best.survey.has_freeze() {
     every order in all_orders(story.script_order()) {
       if story.pins.are_in_place(order) {
         score(story, result.best.survey) <= score(story, try_order(story, order).survey)
@@ -95,11 +98,17 @@ pub fn search(story: Story, effort: Int = default_effort) -> Outcome {
     first_drafts never called and pinned_orders never called and improve never called
   }
 
+  own_order = story.script_order()
+  if story.pins.are_in_place(own_order)
+      and survey.run_if_smooth(Disc(story, own_order)) is some(smooth) {
+    perfect = Trial { order: own_order, survey: smooth }
+    return Outcome { scripted: perfect, best: perfect }
+  }
+
   tries_all =
     (story.limits.are_set or story.pins.are_set()) and story.scenes.size <= max_scenes_to_try_all
   orders = if tries_all { pinned_orders(story) } else { first_drafts(story) }
   trials = parallel.map(orders, order => try_order(story, order))
-  own_order = story.script_order()
   scripted = if trials[0].order == own_order { trials[0] } else { try_order(story, own_order) }
   found = if tries_all {
     best_of(story, :limits_first, trials)
@@ -120,6 +129,11 @@ fn should_replace(story: Story, scripted: Trial, found: Trial) -> Bool {
 }
 
 fn pinned_orders(story: Story) -> List<List<SceneId>> {
+  claim every order in result { story.pins.are_in_place(order) }
+  claim every order in all_orders(story.script_order()) {
+    if story.pins.are_in_place(order) { result.has(order) }
+  }
+
   all_orders(story.script_order()).filter(order => story.pins.are_in_place(order))
 }
 

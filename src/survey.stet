@@ -21,7 +21,15 @@ pub data Survey {
 }
 
 // The total of the longest freezes, in ticks.
-pub fn Survey.total(self) -> Size { @pauses.values().sum(pause => pause.longest) + @stalls.sum() }
+pub fn Survey.total(self) -> Size {
+  claim (result > 0) == @has_freeze()
+
+  @pauses.values().sum(pause => pause.longest) + @stalls.sum()
+}
+
+pub spec fn Survey.has_freeze(self) -> Bool {
+  (any _, pause in @pauses { pause.longest > 0 }) or any ticks in @stalls { ticks > 0 }
+}
 
 pub fn Survey.longest(self, freeze: Freeze) -> Size {
   match freeze {
@@ -30,13 +38,42 @@ pub fn Survey.longest(self, freeze: Freeze) -> Size {
   }
 }
 
-pub fn run(disc: Disc) -> Survey {
+pub fn run(disc: Disc) -> Survey { finish(disc, search_until_freeze(disc)) }
+
+// The survey of a disc that has no pause or stall. It gives up at the first scene that shows one.
+pub fn run_if_smooth(disc: Disc) -> Survey? {
+  claim if run(disc) returns whole { (result is none) == whole.has_freeze() }
+  claim if result is some(found) { run(disc) returns _ and identical(found, run(disc)) }
+
+  search = search_until_freeze(disc)
+  if search.has_frozen { none } else { finish(disc, search) }
+}
+
+fn search_until_freeze(disc: Disc) -> Search {
+  claim result.is_sound(disc) and (result.has_frozen or result.waiting.is_empty())
+
   var cabinet = Cabinet(disc)
   start_up = begin_scene(edit cabinet, disc)
   stalls = List.filled(disc.story.scenes.size, Size(0))
   var search = Search { found: Survey { start_up, pauses: Map(), stalls }, waiting: [cabinet] }
-  while search.waiting.pop() is some(next) {
+  while not search.has_frozen and search.waiting.pop() is some(next) {
     invariant search.is_sound(disc)
+
+    search.play_scene(disc, next, 0)
+  }
+
+  search
+}
+
+fn finish(disc: Disc, take begun: Search) -> Survey {
+  proved require begun.is_sound(disc), begun.has_frozen or begun.waiting.is_empty()
+
+  claim result.has_freeze() == old begun.has_frozen
+
+  var search = begun
+  while search.waiting.pop() is some(next) {
+    invariant search.is_sound(disc) and (search.has_frozen or search.waiting.is_empty())
+    invariant search.has_frozen == old begun.has_frozen
 
     search.play_scene(disc, next, 0)
   }
@@ -67,17 +104,18 @@ type Search {
   found: Survey,
   waiting: List<Cabinet>,               // each has just shown the first frame of a scene
   visited: Map<Cabinet, Size> = Map(),  // the most that a run had stalled when it got there
+  has_frozen: Bool = false,             // whether `found` has a pause or a stall yet
 }
 
 spec fn Search.is_sound(self, disc: Disc) -> Bool {
-  every cabinet in @waiting { cabinet.is_sound(disc) }
+  @has_frozen == @found.has_freeze() and every cabinet in @waiting { cabinet.is_sound(disc) }
 }
 
 // Plays on to the next scene without pressing, and also tries each press on the way.
 fn Search.play_scene(edit self, disc: Disc, take start: Cabinet, stalled_before: Size) {
   proved require @is_sound(disc), start.is_sound(disc)
 
-  claim @is_sound(disc)
+  claim @is_sound(disc) and (@has_frozen or not old @has_frozen)
 
   var cabinet = start, stalled = stalled_before
   var at_rest: Cabinet? = none  // as it was when a hold last changed the buffer
@@ -99,6 +137,7 @@ fn Search.play_scene(edit self, disc: Disc, take start: Cabinet, stalled_before:
       }
       :frozen => {
         stalled += 1
+        @has_frozen = true
         @found.stalls[from] = max(@found.stalls[from], stalled)
       }
       :held => {
@@ -117,6 +156,7 @@ fn Search.play_scene(edit self, disc: Disc, take start: Cabinet, stalled_before:
 
   ticks = begin_scene(edit cabinet, disc)
   @found.steps += ticks + 1
+  if ticks > 0 { @has_frozen = true }
   branch = Branch { from, to: cabinet.scene() }
   edit pause = @found.pauses.get_or_insert(branch, Pause { shortest: ticks, longest: ticks })
   pause = Pause { shortest: min(pause.shortest, ticks), longest: max(pause.longest, ticks) }
@@ -127,7 +167,7 @@ fn Search.play_scene(edit self, disc: Disc, take start: Cabinet, stalled_before:
 fn Search.try_buttons(edit self, disc: Disc, undecided: Cabinet, stalled: Size) {
   proved require @is_sound(disc), undecided.is_sound(disc)
 
-  claim @is_sound(disc)
+  claim @is_sound(disc) and (@has_frozen or not old @has_frozen)
 
   :choice(choice) =
     disc.story.scenes[undecided.scene()].exit else panic("only a choice opens a prompt")

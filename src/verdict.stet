@@ -35,6 +35,8 @@ pub fn total_excess(story: Story, survey: Survey) -> Size {
 
 // What a layout is judged by. Less is better.
 pub fn score(story: Story, survey: Survey) -> (Size, Size) {
+  claim (result == (0, 0)) != survey.has_freeze()
+
   (total_excess(story, survey), survey.total())
 }
 
