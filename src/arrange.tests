@@ -179,3 +179,10 @@ test "a move for a sore branch takes its loose end to its pinned one" {
   // Half of them aren't blind.
   expect moves.count(moved => moved[..4].has(99)) > 80
 }
+
+// The search doesn't promise this either. It gets no moves, as a large story has time for few.
+test "a long loop is laid out with no freeze" {
+  set_time_limit(120s)
+  story = samples.corridor(each(0..8), true)
+  expect search(story, effort: 0).best.survey.total() == 0
+}

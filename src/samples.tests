@@ -1,5 +1,6 @@
 // Stories and helpers for the other tests.
 import random
+import ./machine { Machine }
 import ./pins { Pins }
 import ./script
 import ./story { Story, Branch, Freeze, Limit, Limits }
@@ -78,6 +79,27 @@ pub fn uneven_story(seed: Int) -> Story {
   }
 
   small_story(pick(edit rng, 9, 40), scenes)
+}
+
+// A long row of rooms, a few with a mishap, which may be written in any order. If it loops, the last
+// room leads back to one in the first half. Reading ahead hides a seek across some 20 scenes.
+pub fn corridor(seed: Int, loops: Bool) -> Story {
+  var rng = random.new(seed), scenes = List<Text>()
+  count = pick(edit rng, 150, 250)
+  again = if rng.below(2) == 0 { 0 } else { rng.below(count / 2) }
+  for id in 0..count {
+    if rng.below(8) == 0 {
+      scenes.push("scene r{id};frames 1-16 1;choice at 9 for 1 ms;on go r{id + 1};then m{id}")
+      scenes.push("scene m{id};frames 1-16 1;then r{id}")
+    } else {
+      scenes.push("scene r{id};frames 1-{pick(edit rng, 12, 20)} 1;then r{id + 1}")
+    }
+  }
+
+  scenes.push("scene r{count};frames 1-16 1" + if loops { ";then r{again}" } else { "" })
+  if rng.below(2) == 0 { rng.shuffle(edit scenes[1..]) }
+  story = small_story(24, scenes.join(";"))
+  Story(Machine { ..story.machine, track_us: 25_000 }, story.scenes, story.limits, story.pins)
 }
 
 // The same story, with that many more ticks for each choice.
