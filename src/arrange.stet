@@ -5,6 +5,7 @@ import random
 import ./disc { Disc }
 import ./draft
 import ./pins { Pins }
+import ./sketch
 import ./story { Story, SceneId, Branch, Freeze }
 import ./survey { Survey }
 import ./verdict { score }
@@ -152,14 +153,15 @@ fn all_orders(scenes: [SceneId]) -> List<List<SceneId>> {
   orders
 }
 
+// Drafts often agree, and a survey can be costly, so each is listed only once.
 fn first_drafts(story: Story) -> List<List<SceneId>> {
-  drafts = [
-    story.script_order(),
-    draft.tighten(story, story.script_order()),
-    draft.tighten(story, story.breadth_first()),
-  ]
+  starts = [story.script_order(), story.breadth_first(), sketch.run(story)]
+  var drafts: List<List<SceneId>> = [story.pins.put_in_place(story.script_order())]
+  for order in parallel.map(starts, start => draft.tighten(story, start)) {
+    drafts.push_unique(story.pins.put_in_place(order))
+  }
 
-  drafts.map(order => story.pins.put_in_place(order))
+  drafts
 }
 
 type Aim = total_only | limits_first

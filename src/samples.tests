@@ -81,8 +81,8 @@ pub fn uneven_story(seed: Int) -> Story {
   small_story(pick(edit rng, 9, 40), scenes)
 }
 
-// A long row of rooms, a few with a mishap, which may be written in any order. If it loops, the last
-// room leads back to one in the first half. Reading ahead hides a seek across some 20 scenes.
+// A long row of rooms, a few with a mishap, which may be written in any order. If it loops, the
+// last room leads back to one in the first half. Reading ahead hides a seek across some 20 scenes.
 pub fn corridor(seed: Int, loops: Bool) -> Story {
   var rng = random.new(seed), scenes = List<Text>()
   count = pick(edit rng, 150, 250)
