@@ -865,3 +865,17 @@ test "a scene waits if that saves it from stalling" with scenarios {
     }
   })
 }
+
+test "the opening of a long chain can be pinned last" with scenarios {
+  var story = "", timeline = "     ms  event\n      0  pause of 11167 ms\n"
+  for id in 0..400 {
+    story.add("scene s{id}\nframes 1-240 24000 9000 9000\n")
+    if id < 399 { story.add("then s{id + 1}\n") }
+    timeline.add("{11167 + id * 10_000}".pad_start(7) + "  s{id} 1-240\n")
+  }
+
+  with_tool(() => {
+    expect run_command("play -", input: pinned(story, [("s0", 400)]))
+      == CommandResult { stdout: "{timeline}4011167  the end\n" }
+  })
+}

@@ -23,3 +23,7 @@ awk 'BEGIN {
 # The last room leads back to the first.
 plan_within 0 < ring
 awk '/^then mishap999$/ { print "on again room0" } { print }' rooms | plan_within 3000
+
+# The opening is pinned last.
+sed 's/^scene room0$/& place 2000/' ring | plan_within 0
+sed 's/^scene room0$/& place 2000/' rooms | plan_within 3000
