@@ -186,3 +186,16 @@ test "a long loop is laid out with no freeze" {
   story = samples.corridor(each(0..8), true)
   expect search(story, effort: 0).best.survey.total() == 0
 }
+
+test "any scene of a long story can be pinned anywhere, with no freeze" {
+  set_time_limit(120s)
+  seed = each(0..18)
+  free = samples.corridor(seed, seed >= 9)
+  var rng = random.new(seed)
+  count = free.scenes.size
+  scene = [0, free.breadth_first()[count - 1], rng.below(count)][seed % 3]
+  place = [0, count - 1, rng.below(count)][seed / 3 % 3]
+  pins = Pins { by_place: Map.of_pairs([(place, scene)]) }
+  best = search(Story(free.machine, free.scenes, free.limits, pins), effort: 0).best
+  expect best.order[place] == scene and best.survey.total() == 0
+}
