@@ -19,6 +19,12 @@ pub fn tighten(story: Story, order: [SceneId], weights: Map<Branch, F64> = Map()
   story.pins.put_in_place(draft.order)
 }
 
+// The strain on all the hops between two scenes, which is what `tighten` makes smaller.
+pub fn strain(story: Story, order: [SceneId]) -> F64 {
+  draft = Draft(story, order, Map())
+  draft.hops.sum(hops => hops.sum(hop => draft.hop_strain(hop))) / 2.0  // Each is listed twice.
+}
+
 // The head's trip from the end of one scene to the start of another.
 data Hop { from: SceneId, to: SceneId, weight: F64 }
 

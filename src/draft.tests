@@ -37,6 +37,8 @@ test "tightening ends where moving any one scene wouldn't help" (seed: u32) {
   after = tighten(story, before)
   expect after.sorted() == story.script_order()
   expect total_strain(story, after) <= total_strain(story, before)
+  expect strain(story, before) - strain(story, after)
+    == F64(total_strain(story, before) - total_strain(story, after))
 
   for from in 0..after.size {
     for to in 0..after.size {

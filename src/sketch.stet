@@ -1,8 +1,17 @@
-// The overall shape of a layout. A draft only slides a scene a short way, so it can't bring the
-// ends of a long loop together. A sketch does that, and leaves the details to a draft.
+// The overall shape of a layout. A draft only slides a scene a short way, so it can't close a long
+// loop, or bring the story round to a far pin. A sketch does those, and leaves the details to it.
+import ./draft
 import ./story { Story, SceneId }
 
-pub fn run(story: Story) -> List<SceneId> { sweep(find_neighbors(story), 0) }
+const sections = 8  // Sweeps begin at the ends of this many equal parts of the story.
+
+// Sweeps the story from a few scenes, lays each sweep both ways, and takes what strains least.
+pub fn run(story: Story) -> List<SceneId> {
+  neighbors = find_neighbors(story)
+  sweeps = roots(sweep(neighbors, 0)).map(root => sweep(neighbors, root))
+  sketches = sweeps + sweeps.map(order => order.reversed())
+  sketches.min_by(order => draft.strain(story, order)) else panic("there's always a root")
+}
 
 // For each scene, those that it leads to or that lead to it.
 fn find_neighbors(story: Story) -> List<List<SceneId>> {
@@ -26,5 +35,12 @@ fn sweep(neighbors: [List<SceneId>], root: SceneId) -> List<SceneId> {
     done += 1
   }
 
+  found.into_list()
+}
+
+// The scenes to try at an edge of the disc, from all along the order.
+fn roots(order: [SceneId]) -> List<SceneId> {
+  var found = Set<SceneId>()
+  for section in 0..=sections { found.add(order[(order.size - 1) * section / sections]) }
   found.into_list()
 }
