@@ -27,3 +27,6 @@ awk '/^then mishap999$/ { print "on again room0" } { print }' rooms | plan_withi
 # The opening is pinned last.
 sed 's/^scene room0$/& place 2000/' ring | plan_within 0
 sed 's/^scene room0$/& place 2000/' rooms | plan_within 3000
+
+# Two pins pull the ring out of shape.
+sed -e 's/^scene room0$/& place 2000/' -e 's/^scene room300$/& place 1/' ring | plan_within 0
