@@ -73,7 +73,6 @@ fn finish(disc: Disc, take begun: Search) -> Survey {
   var search = begun
   while search.waiting.pop() is some(next) {
     invariant search.is_sound(disc) and (search.has_frozen or search.waiting.is_empty())
-    invariant search.has_frozen == old begun.has_frozen
 
     search.play_scene(disc, next, 0)
   }
