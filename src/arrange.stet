@@ -23,7 +23,7 @@ const max_scenes_to_try_all = 5
 
 pub data Trial { order: List<SceneId>, survey: Survey }
 
-pub data Outcome { scripted: Trial, best: Trial }
+pub data Outcome { written: Trial, best: Trial }
 
 fn try_order(story: Story, order: [SceneId]) -> Trial {
   claim result.order == order and identical(result.survey, survey.run(Disc(story, order)))
@@ -48,36 +48,36 @@ pub fn run(story: Story, keeps_order: Bool) -> Outcome {
 }
 
 fn keep_order(story: Story) -> Outcome {
-  scripted = try_order(story, story.script_order())
-  Outcome { scripted, best: scripted }
+  written = try_order(story, story.written_order())
+  Outcome { written, best: written }
 }
 
 pub fn search(story: Story, effort: Int = default_effort) -> Outcome {
-  // Arranging never makes things worse than the designer's own order.
-  claim score(story, result.best.survey) <= score(story, result.scripted.survey)
-  claim result.scripted.order == range_list(0, story.scenes.size)
+  // Arranging never makes things worse than the written order.
+  claim score(story, result.best.survey) <= score(story, result.written.survey)
+  claim result.written.order == range_list(0, story.scenes.size)
 
   // Each survey is that of its own order.
-  claim identical(result.scripted.survey, survey.run(Disc(story, result.scripted.order)))
+  claim identical(result.written.survey, survey.run(Disc(story, result.written.order)))
   claim identical(result.best.survey, survey.run(Disc(story, result.best.order)))
 
-  // The designer's order is kept unless another is better, or it has a pin out of place.
-  claim result.best.order == result.scripted.order
-    or not story.pins.are_in_place(result.scripted.order)
-    or score(story, result.best.survey) < score(story, result.scripted.survey)
+  // The written order is kept unless another is better, or it has a pin out of place.
+  claim result.best.order == result.written.order
+    or not story.pins.are_in_place(result.written.order)
+    or score(story, result.best.survey) < score(story, result.written.survey)
 
-  // The pins are in place, unless the designer's order is kept because it beats what was found.
+  // The pins are in place, unless the written order is kept because it beats what was found.
   claim story.pins.are_in_place(result.best.order)
-    or (result.best.order == result.scripted.order
+    or (result.best.order == result.written.order
       and last should_replace(_, _, rival) returned _
       and story.pins.are_in_place(rival.order)
-      and score(story, result.scripted.survey) < score(story, rival.survey))
+      and score(story, result.written.survey) < score(story, rival.survey))
 
   // A small story does without its pins only if every order that has them is worse.
   claim if story.scenes.size <= 5 and not story.pins.are_in_place(result.best.order) {
-    every order in all_orders(story.script_order()) {
+    every order in all_orders(story.written_order()) {
       if story.pins.are_in_place(order) {
-        score(story, result.scripted.survey) < score(story, try_order(story, order).survey)
+        score(story, result.written.survey) < score(story, try_order(story, order).survey)
       }
     }
   }
@@ -87,55 +87,60 @@ pub fn search(story: Story, effort: Int = default_effort) -> Outcome {
   claim if (story.limits.are_set or story.pins.are_set())
       and story.scenes.size <= 5
       and result.best.survey.has_freeze() {
-    every order in all_orders(story.script_order()) {
+    every order in all_orders(story.written_order()) {
       if story.pins.are_in_place(order) {
         score(story, result.best.survey) <= score(story, try_order(story, order).survey)
       }
     }
   }
 
-  // If nothing could beat the designer's order, no other is drafted, listed or searched for.
-  claim if story.pins.are_in_place(result.scripted.order) and result.scripted.survey.total() == 0 {
+  // If nothing could beat the written order, no other is drafted, listed or searched for.
+  claim if story.pins.are_in_place(result.written.order) and result.written.survey.total() == 0 {
     first_drafts never called and pinned_orders never called and improve never called
   }
 
-  own_order = story.script_order()
-  if story.pins.are_in_place(own_order)
-      and survey.run_if_smooth(Disc(story, own_order)) is some(smooth) {
-    perfect = Trial { order: own_order, survey: smooth }
-    return Outcome { scripted: perfect, best: perfect }
+  written_order = story.written_order()
+  if story.pins.are_in_place(written_order)
+      and survey.run_if_smooth(Disc(story, written_order)) is some(smooth) {
+    perfect = Trial { order: written_order, survey: smooth }
+    return Outcome { written: perfect, best: perfect }
   }
 
   tries_all =
     (story.limits.are_set or story.pins.are_set()) and story.scenes.size <= max_scenes_to_try_all
   orders = if tries_all { pinned_orders(story) } else { first_drafts(story) }
   trials = parallel.map(orders, order => try_order(story, order))
-  scripted = if trials[0].order == own_order { trials[0] } else { try_order(story, own_order) }
+  written = if trials[0].order == written_order {
+    trials[0]
+  } else {
+    try_order(story, written_order)
+  }
+
   found = if tries_all {
     best_of(story, :limits_first, trials)
   } else {
     improve(story, trials, effort)
   }
 
-  Outcome { scripted, best: if should_replace(story, scripted, found) { found } else { scripted } }
+  Outcome { written, best: if should_replace(story, written, found) { found } else { written } }
 }
 
 // A pin is reason enough to move a scene, but never to leave the layout worse than it was written.
-fn should_replace(story: Story, scripted: Trial, found: Trial) -> Bool {
-  if story.pins.are_in_place(scripted.order) {
-    score(story, found.survey) < score(story, scripted.survey)
+fn should_replace(story: Story, written: Trial, found: Trial) -> Bool {
+  if story.pins.are_in_place(written.order) {
+    score(story, found.survey) < score(story, written.survey)
   } else {
-    score(story, found.survey) <= score(story, scripted.survey)
+    score(story, found.survey) <= score(story, written.survey)
   }
 }
 
 fn pinned_orders(story: Story) -> List<List<SceneId>> {
   claim every order in result { story.pins.are_in_place(order) }
-  claim every order in all_orders(story.script_order()) {
+  claim every order in all_orders(story.written_order()) {
     if story.pins.are_in_place(order) { result.has(order) }
   }
 
-  all_orders(story.script_order()).filter(order => story.pins.are_in_place(order))
+  all_orders(story.written_order()).filter(order => story.pins.are_in_place(order))
 }
 
 // They're listed as in a dictionary, so the order that's given comes first.
@@ -155,8 +160,8 @@ fn all_orders(scenes: [SceneId]) -> List<List<SceneId>> {
 
 // Drafts often agree, and a survey can be costly, so each is listed only once.
 fn first_drafts(story: Story) -> List<List<SceneId>> {
-  starts = [story.script_order(), story.breadth_first(), sketch.run(story)]
-  var drafts: List<List<SceneId>> = [story.pins.put_in_place(story.script_order())]
+  starts = [story.written_order(), story.breadth_first(), sketch.run(story)]
+  var drafts: List<List<SceneId>> = [story.pins.put_in_place(story.written_order())]
   for order in parallel.map(starts, start => draft.tighten(story, start)) {
     drafts.push_unique(story.pins.put_in_place(order))
   }

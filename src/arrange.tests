@@ -7,17 +7,17 @@ const teapot: [u8] = embed "../examples/teapot.story"
 test "the example's seeks are all hidden" {
   set_time_limit(120s)
   outcome = search(script.parse(teapot))
-  expect outcome.scripted.survey.total() > 100 and outcome.best.survey.total() == 0
+  expect outcome.written.survey.total() > 100 and outcome.best.survey.total() == 0
 }
 
 test "the answer is an order of the scenes, with its own survey, and no worse" (seed: u32) {
   story = samples.random_story(seed)
   outcome = search(story, effort: 20_000)
-  expect outcome.best.order.sorted() == story.script_order()
+  expect outcome.best.order.sorted() == story.written_order()
   expect outcome.best.survey == survey.run(Disc(story, outcome.best.order))
-  expect outcome.scripted == keep_order(story).best
-  expect outcome.best.survey.total() < outcome.scripted.survey.total()
-    or outcome.best.order == story.script_order()
+  expect outcome.written == keep_order(story).best
+  expect outcome.best.survey.total() < outcome.written.survey.total()
+    or outcome.best.order == story.written_order()
 }
 
 // The search promises no such thing, but it would be a poor one if it missed these.
@@ -28,7 +28,7 @@ test "for some tiny stories, it finds the best of all the orders" {
     least = best_of(
       story,
       :total_only,
-      all_orders(story.script_order()).map(order => try_order(story, order)),
+      all_orders(story.written_order()).map(order => try_order(story, order)),
     )
     expect search(story, effort: 300_000).best.survey.total() == least.survey.total()
   }
@@ -49,8 +49,8 @@ fn plain_score(story: Story, order: [SceneId]) -> (Int, Int) {
 test "with limits, it's better by excess and then by total, or it's the story's order" (seed: u32) {
   story = samples.with_random_limits(samples.random_story(seed, 9), seed)
   order = search(story, effort: 50_000).best.order
-  expect order == story.script_order()
-    or plain_score(story, order) < plain_score(story, story.script_order())
+  expect order == story.written_order()
+    or plain_score(story, order) < plain_score(story, story.written_order())
 }
 
 test "every order of up to five scenes is listed once, as in a dictionary" {
@@ -65,7 +65,7 @@ test "a small story with a limit gets the first of its best orders, whatever the
   seed: u32,
 ) {
   story = samples.with_random_limits(samples.random_story(seed, 5), seed)
-  ranked = all_orders(story.script_order()).map(order => (plain_score(story, order), copy order))
+  ranked = all_orders(story.written_order()).map(order => (plain_score(story, order), copy order))
   expect search(story, effort: 0).best.order == ranked.sorted()[0].1
 }
 
@@ -115,12 +115,12 @@ test "a small story gets the first of its best pinned orders, unless that's wors
   has_limits: Bool,
 ) {
   story = random_pinned_story(seed, 5, has_limits)
-  (least, first) = all_orders(story.script_order())
+  (least, first) = all_orders(story.written_order())
     .filter(order => plainly_keeps_pins(story, order))
     .map(order => (plain_score(story, order), copy order))
     .sorted()[0]
-  is_worse = least > plain_score(story, story.script_order())
-  expect search(story, effort: 0).best.order == if is_worse { story.script_order() } else { first }
+  is_worse = least > plain_score(story, story.written_order())
+  expect search(story, effort: 0).best.order == if is_worse { story.written_order() } else { first }
 }
 
 test "a search keeps its pins, unless that's worse than the story's own order" (
@@ -129,13 +129,13 @@ test "a search keeps its pins, unless that's worse than the story's own order" (
 ) {
   story = random_pinned_story(seed, 9, has_limits)
   outcome = search(story, effort: 50_000)
-  own = plain_score(story, story.script_order())
-  expect outcome.scripted == keep_order(story).best
-  expect outcome.best.order.sorted() == story.script_order()
+  own = plain_score(story, story.written_order())
+  expect outcome.written == keep_order(story).best
+  expect outcome.best.order.sorted() == story.written_order()
   expect plain_score(story, outcome.best.order) <= own
   if not plainly_keeps_pins(story, outcome.best.order) {
-    expect outcome.best == outcome.scripted
-    expect plain_score(story, story.pins.put_in_place(story.script_order())) > own
+    expect outcome.best == outcome.written
+    expect plain_score(story, story.pins.put_in_place(story.written_order())) > own
   }
 }
 
@@ -158,7 +158,7 @@ test "with all but a few of the example's scenes pinned, it finds the best order
   loose = [0, 5, 7, 9].first_items(each(0, 1, 2, 4)).map(id => SceneId(id))
   free = script.parse(teapot)
   var pins = Pins {}
-  for place, scene in draft.tighten(free, free.script_order()).reversed() {
+  for place, scene in draft.tighten(free, free.written_order()).reversed() {
     if not loose.has(scene) { pins.by_place[place] = scene }
   }
 

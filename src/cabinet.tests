@@ -5,7 +5,7 @@ import ./story { Story }
 // What's on screen, with . for a freeze, - for a hold and ! for a timeout. The player presses the
 // first button once the choice has been open for `press_after` ticks.
 fn film(story: Story, press_after: Int? = none) -> Text {
-  disc = Disc(story, story.script_order())
+  disc = Disc(story, story.written_order())
   var cabinet = Cabinet(disc), seen = List<Text>(), waited = 0
   loop {
     seen.push(match cabinet.step(disc) {
@@ -97,7 +97,7 @@ test "a large first frame in the last branch is read ahead too" {
       + "scene b;frames 1-80 1;scene c;frames 1-80 1;scene d;frames 1 10",
   )
 
-  disc = Disc(story, story.script_order())
+  disc = Disc(story, story.written_order())
   var cabinet = Cabinet(disc)
   expect wait_out(edit cabinet, disc)
   expect cabinet.buffer.ahead.map(run => run.scene) == [1, 2, 3]

@@ -16,7 +16,7 @@ test "a chain of scenes is put in the order that it plays" {
       then three
     """)
 
-  expect tighten(story, story.script_order()) == [0, 3, 2, 1]
+  expect tighten(story, story.written_order()) == [0, 3, 2, 1]
 }
 
 fn total_strain(story: Story, order: [SceneId]) -> Int {
@@ -35,7 +35,7 @@ test "tightening ends where moving any one scene wouldn't help" (seed: u32) {
   story = samples.random_story(seed, 7)
   before = samples.random_order(story, seed)
   after = tighten(story, before)
-  expect after.sorted() == story.script_order()
+  expect after.sorted() == story.written_order()
   expect total_strain(story, after) <= total_strain(story, before)
   expect strain(story, before) - strain(story, after)
     == F64(total_strain(story, before) - total_strain(story, after))
@@ -58,14 +58,14 @@ test "the branch with more weight gets the place after its scene" {
   )
   to = SceneId(each(1, 2))
   weights = Map.of_pairs([(Branch { from: 0, to }, 2.0)])
-  expect tighten(story, story.script_order(), weights) == [0, to, 3 - to]
+  expect tighten(story, story.written_order(), weights) == [0, to, 3 - to]
 }
 
 test "around pins, tightening ends where moving any one loose scene wouldn't help" (seed: u32) {
   story = samples.with_random_pins(samples.random_story(seed, 9), seed)
   before = samples.random_order(story, seed)
   after = tighten(story, before)
-  expect after.sorted() == story.script_order() and story.pins.are_in_place(after)
+  expect after.sorted() == story.written_order() and story.pins.are_in_place(after)
   expect total_strain(story, after) <= total_strain(story, story.pins.put_in_place(before))
 
   loose = story.pins.loose_scenes(after)

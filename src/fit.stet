@@ -13,7 +13,7 @@ pub data Fit { story: Story, outcome: Outcome }
 pub fn Fit.sectors(self) -> Amount { @story.machine.buffer_sectors }
 
 // This is none unless the size serves: it holds every frame, and its plan meets every limit and has
-// every pin in place. Pins don't count when the story's order is kept.
+// every pin in place. Pins don't count when the written order is kept.
 fn try_size(story: Story, sectors: Amount, keeps_order: Bool) -> Fit? {
   claim (result is not none)
     == (story.with_buffer(sectors) is some(tried)

@@ -37,7 +37,7 @@ fn plan(story: Story, outcome: Outcome) -> Answer {
 
   best = outcome.best
   Answer {
-    text: report.plan(Disc(story, best.order), best.survey, outcome.scripted.survey),
+    text: report.plan(Disc(story, best.order), best.survey, outcome.written.survey),
     misses_a_limit: not verdict.misses(story, best.survey).is_empty(),
     misses_a_pin: not story.pins.are_in_place(best.order),
   }
@@ -79,17 +79,17 @@ spec fn is_pinned_or_as_written(disc: Disc) -> Bool {
 }
 
 fn run(options: Options) -> Answer {
-  // A plan's figures are those of the layout that it prints, and of the story's own order.
-  claim before report.plan(disc, found, scripted) {
+  // A plan's figures are those of the layout that it prints, and of the written order.
+  claim before report.plan(disc, found, written) {
     identical(found, survey.run(disc))
-      and identical(scripted, survey.run(Disc(disc.story, disc.story.script_order())))
+      and identical(written, survey.run(Disc(disc.story, disc.story.written_order())))
   }
 
-  // Arranging never leaves more excess than the story's order, nor as much and a larger total.
-  claim before report.plan(disc, found, scripted) {
+  // Arranging never leaves more excess than the written order, nor as much and a larger total.
+  claim before report.plan(disc, found, written) {
     excess = verdict.total_excess(disc.story, found)
-    own_excess = verdict.total_excess(disc.story, scripted)
-    excess < own_excess or (excess == own_excess and found.total() <= scripted.total())
+    written_excess = verdict.total_excess(disc.story, written)
+    excess < written_excess or (excess == written_excess and found.total() <= written.total())
   }
 
   // No scene is moved unless every pin is in place, in a plan or in a game.
@@ -106,7 +106,7 @@ fn run(options: Options) -> Answer {
       moves = words.map(word => replay.parse_move(word))
       story = read_story(file)
       order = if options.keep_order {
-        story.script_order()
+        story.written_order()
       } else {
         arrange.search(story).best.order
       }

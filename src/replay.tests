@@ -9,7 +9,8 @@ fn rows_of(disc: Disc, moves: [Move]) -> List<Text> {
 
 fn game(buffer_sectors: Int, scenes: Str, moves: Str) -> Text {
   story = small_story(buffer_sectors, scenes)
-  rows_of(Disc(story, story.script_order()), moves.words().map(word => parse_move(word))).join("; ")
+  rows_of(Disc(story, story.written_order()), moves.words().map(word => parse_move(word)))
+    .join("; ")
 }
 
 const starved = "scene a;frames 1-4 8;choice at 2 for 200 ms;on x b;then c;"

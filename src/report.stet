@@ -5,15 +5,15 @@ import ./story { Story, Scene, SceneId, Branch, Limit }
 import ./survey { Survey }
 import ./verdict
 
-// `scripted` is the survey of the scenes in the story's own order.
-pub fn plan(disc: Disc, survey: Survey, scripted: Survey) -> Text {
+// `written` is the survey of the written order.
+pub fn plan(disc: Disc, survey: Survey, written: Survey) -> Text {
   machine = disc.story.machine
   figures = """
     {layout_table(disc, survey)}
     {branch_table(disc, survey)}
     The first picture takes {machine.ms_of(survey.start_up)} ms.
     The longest pauses and stalls add up to {machine.ms_of(survey.total())} ms.
-    In the story's own order, they add up to {machine.ms_of(scripted.total())} ms.
+    In the story's own order, they add up to {machine.ms_of(written.total())} ms.
 
     """
 

@@ -6,7 +6,7 @@ fn range(low: Int, high: Int) -> Text {
 }
 
 // The plan's lines without their padding, worked out from the frames and by trying every game.
-fn plain_plan(disc: Disc, scripted: Disc) -> List<Text> {
+fn plain_plan(disc: Disc, written: Disc) -> List<Text> {
   scenes = disc.story.scenes
   turn = disc.story.machine.sectors_per_turn
   found = plain_survey(disc)
@@ -38,7 +38,7 @@ fn plain_plan(disc: Disc, scripted: Disc) -> List<Text> {
     "",
     "The first picture takes {ms(disc, found.start_up)} ms.",
     "The longest pauses and stalls add up to {total_ms(disc, found)} ms.",
-    "In the story's own order, they add up to {total_ms(disc, plain_survey(scripted))} ms.",
+    "In the story's own order, they add up to {total_ms(disc, plain_survey(written))} ms.",
   ]
 }
 
@@ -63,9 +63,9 @@ fn total_ms(disc: Disc, found: Survey) -> Int {
 test "every printed figure is what trying every game finds" (seed: u32) {
   story = samples.random_story(seed)
   disc = Disc(story, samples.random_order(story, seed))
-  scripted = Disc(story, story.script_order())
-  printed = plan(disc, survey.run(disc), survey.run(scripted))
-  expect samples.unpadded_lines(printed) == plain_plan(disc, scripted)
+  written = Disc(story, story.written_order())
+  printed = plan(disc, survey.run(disc), survey.run(written))
+  expect samples.unpadded_lines(printed) == plain_plan(disc, written)
 }
 
 fn plain_verdict(disc: Disc) -> List<Text> {
@@ -89,7 +89,7 @@ fn plain_verdict(disc: Disc) -> List<Text> {
 test "the verdict is what trying every game finds" (seed: u32) {
   story = samples.with_random_limits(samples.random_story(seed), seed)
   disc = Disc(story, samples.random_order(story, seed))
-  scripted = Disc(story, story.script_order())
-  printed = plan(disc, survey.run(disc), survey.run(scripted))
-  expect samples.unpadded_lines(printed) == plain_plan(disc, scripted) + plain_verdict(disc)
+  written = Disc(story, story.written_order())
+  printed = plan(disc, survey.run(disc), survey.run(written))
+  expect samples.unpadded_lines(printed) == plain_plan(disc, written) + plain_verdict(disc)
 }

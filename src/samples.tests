@@ -119,7 +119,7 @@ pub fn with_random_limits(story: Story, seed: Int) -> Story {
     for to in scene.branches() { freezes.push(:pause(Branch { from, to })) }
   }
 
-  for scene in story.script_order() { freezes.push(:stall(scene)) }
+  for scene in story.written_order() { freezes.push(:stall(scene)) }
   for freeze in freezes {
     ms = pick(edit rng, 0, 8000 / story.machine.frame_rate)
     if rng.below(2) == 0 { all.push(Limit { freeze, ms }) }
@@ -131,7 +131,7 @@ pub fn with_random_limits(story: Story, seed: Int) -> Story {
 // The same story, with anything from one to all of its scenes pinned. Some keep their own places.
 pub fn with_random_pins(story: Story, seed: Int) -> Story {
   var pins = Pins {}, rng = random.new(seed + 1)
-  order = if rng.below(4) == 0 { story.script_order() } else { random_order(story, seed) }
+  order = if rng.below(4) == 0 { story.written_order() } else { random_order(story, seed) }
   for _ in 0..pick(edit rng, 1, order.size * pick(edit rng, 1, 2)) {
     place = rng.below(order.size)
     pins.by_place[place] = order[place]
@@ -141,7 +141,7 @@ pub fn with_random_pins(story: Story, seed: Int) -> Story {
 }
 
 pub fn random_order(story: Story, seed: Int) -> List<Size> {
-  var order = story.script_order(), rng = random.new(seed)
+  var order = story.written_order(), rng = random.new(seed)
   rng.shuffle(edit order)
   order
 }

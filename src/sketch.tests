@@ -8,12 +8,12 @@ test "a sweep goes both ways round a loop" {
 
 test "a sketch has every scene once" (seed: u32) {
   story = samples.random_story(seed, 30)
-  expect run(story).sorted() == story.script_order()
+  expect run(story).sorted() == story.written_order()
 }
 
 test "a sketch around pins has every scene once, and the pins in place" (seed: u32) {
   story = samples.with_random_pins(samples.random_story(seed, 30), seed)
-  expect run(story).sorted() == story.script_order() and story.pins.are_in_place(run(story))
+  expect run(story).sorted() == story.written_order() and story.pins.are_in_place(run(story))
 }
 
 test "a pin in the middle doubles an order back" {

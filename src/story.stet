@@ -200,7 +200,8 @@ pub fn Story.breadth_first(self) -> List<SceneId> {
 
 pub fn Story.scene_sectors(self) -> List<Size> { @scenes.map(scene => scene.sectors()) }
 
-pub fn Story.script_order(self) -> List<SceneId> {
+// The scenes as they stand in the story's text. The output calls this "the story's own order".
+pub fn Story.written_order(self) -> List<SceneId> {
   claim result == range_list(0, @scenes.size)
 
   List.filled_by(@scenes.size, id => id)

@@ -18,7 +18,7 @@ test "the survey finds just the freezes that trying everything does" (seed: u32)
 test "it does so for the example too" {
   set_time_limit(120s)
   story = script.parse(teapot.replace("buffer_sectors 256", "buffer_sectors {each(40, 256)}"))
-  disc = Disc(story, story.script_order())
+  disc = Disc(story, story.written_order())
   expect Survey { ..run(disc), steps: 0 } == plain_survey(disc)
 }
 
