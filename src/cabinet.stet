@@ -171,7 +171,7 @@ fn Cabinet.should_begin(self, disc: Disc, scene: Scene) -> Bool {
     @head.beats_until(disc.story.machine, first) + missing.sectors
   }
 
-  arrival <= disc.story.deadlines[run.scene][run.landed()]
+  arrival <= disc.story.timings[run.scene][run.landed()].deadline
 }
 
 // The tick that shows the cue is the first of the player's time.

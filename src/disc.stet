@@ -98,7 +98,7 @@ fn plan_tour(story: Story, layout: Layout, id: SceneId) -> List<LeadIn> {
     share = kept[at] + spare / (stops.size - at)
     var count = 1, sectors: Size = frames[0].sectors
     while count < frames.size
-        and count * story.machine.sectors_per_tick < detour + frames[count].notice
+        and count * story.machine.sectors_per_tick < detour + story.timings[scene][count].notice
         and sectors + frames[count].sectors <= share {
       sectors += frames[count].sectors
       count += 1

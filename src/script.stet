@@ -176,7 +176,6 @@ fn Reader.read_scene(edit self, lines: [Line]) -> Scene {
   }
 
   if scene.frames.is_empty() { fail lines[0].mistake("a scene has to begin with 'frames'") }
-  scene.work_out_notices(@machine)
   scene.exit = @read_exit(lines[at..], scene)
   scene
 }

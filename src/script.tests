@@ -38,7 +38,7 @@ test "a story with every kind of line" {
   expect gate.name == "gate" and gate.first_number == 11 and gate.sectors() == 27
   expect gate.frames.map(frame => (frame.offset, frame.sectors))
     == [(0, 3), (3, 1), (4, 3), (7, 20)]
-  expect gate.frames.map(frame => frame.notice) == [15, 16, 19, 20]
+  expect story.timings[0].map(timing => timing.notice) == [15, 16, 19, 20]
   expect gate.exit == :choice(Choice {
     cue: 1,
     ticks: 3,

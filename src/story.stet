@@ -1,6 +1,7 @@
 // A cartoon as its designer describes it, before it has a place on the disc.
 import ./machine { Machine, Amount, LimitMs }
 import ./pins { Pins }
+import ./timing { Timing }
 
 pub type SceneId = Size  // A position in Story.scenes. Play begins with scene 0.
 
@@ -9,7 +10,7 @@ pub type Story {
   pub readonly scenes: List<Scene>,
   pub readonly limits: Limits,
   pub readonly pins: Pins,
-  pub readonly deadlines: List<List<Int>>,  // by scene and frame, for this machine's buffer
+  pub readonly timings: List<List<Timing>>,  // by scene and frame
 }
   claim every scene in @scenes { is_playable(scene, @machine) }
 
@@ -21,8 +22,8 @@ pub fn Story.new(
 ) -> Story {
   proved require every scene in scenes { is_playable(scene, machine) }
 
-  deadlines = scenes.map(scene => scene.deadlines(machine))
-  Story { machine, scenes, limits, pins, deadlines }
+  timings = scenes.map(scene => timing.work_out(scene.frames, machine))
+  Story { machine, scenes, limits, pins, timings }
 }
 
 // The same story with another buffer, or none if that can't hold its largest frame.
@@ -67,10 +68,6 @@ pub data Scene {
 pub data Frame {
   offset: Size,  // from the start of its scene
   sectors: Amount,
-
-  // How many beats before it's due the head has to begin reading it, so that by reading straight
-  // on it gets this frame and all the later ones in time.
-  notice: Size = 0,
 }
 
 pub type Exit = ending | then(SceneId) | choice(Choice)
@@ -124,39 +121,6 @@ pub proof fn frames_ascend(frames: [Frame], machine: Machine) {
 pub fn Scene.sectors(self) -> Size {
   last = @frames[@frames.size - 1]
   last.offset + last.sectors
-}
-
-pub fn Scene.work_out_notices(edit self, machine: Machine) {
-  claim @frames.size == old @frames.size
-  claim every at, frame in old @frames {
-    @frames[at].offset == frame.offset and @frames[at].sectors == frame.sectors
-  }
-
-  var later: Size = 0
-  for at in reverse 0..@frames.size {
-    later = @frames[at].sectors + max(later - machine.sectors_per_tick, 0)
-    @frames[at].notice = later
-  }
-}
-
-// For each frame, the last beat at which it may arrive, counting from when the scene begins.
-// Reading straight on, the head then gets it and each later frame in time, until the scene is all
-// read or there's no room for the next.
-fn Scene.deadlines(self, machine: Machine) -> List<Int> {
-  var deadlines = List.filled_by(@frames.size, at => at * machine.sectors_per_tick)
-  var blocker = @frames.size - 1  // the last frame that has to be shown before `next` has room
-  for next in reverse 1..@frames.size {
-    end = @frames[next].offset + @frames[next].sectors
-    while blocker > 0 and end - @frames[blocker].offset <= machine.buffer_sectors { blocker -= 1 }
-
-    // The head is ready for a frame as the one before it arrives. The scene's first frame blocks
-    // none, since it's shown at once.
-    var latest = deadlines[next] - @frames[next].sectors
-    if blocker > 0 { latest = max(latest, blocker * machine.sectors_per_tick - 1) }
-    deadlines[next - 1] = min(deadlines[next - 1], latest)
-  }
-
-  deadlines
 }
 
 pub spec fn Scene.leads_to(self, next: SceneId) -> Bool {
