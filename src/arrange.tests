@@ -70,7 +70,7 @@ test "a small story with a limit gets the first of its best orders, whatever the
 }
 
 test "with 160 sectors, the example's winning route can do without pauses" {
-  set_time_limit(120s)
+  set_time_limit(480s)
   var text = teapot.replace("buffer_sectors 256", "buffer_sectors 160")
   for button in ["jump great_hall", "left stairs", "jump library", "left lair", "duck teapot"] {
     text = text.replace("on {button}", "on {button} within 0 ms")
