@@ -95,15 +95,16 @@ pub fn search(story: Story, effort: Int = default_effort) -> Outcome {
   }
 
   // If nothing could beat the written order, no other is drafted, listed or searched for.
-  claim if story.pins.are_in_place(result.written.order) and result.written.survey.total() == 0 {
+  claim if story.pins.are_in_place(result.written.order)
+      and not result.written.survey.has_freeze() {
     first_drafts never called and pinned_orders never called and improve never called
   }
 
   written_order = story.written_order()
   if story.pins.are_in_place(written_order)
-      and survey.run_if_smooth(Disc(story, written_order)) is some(smooth) {
-    perfect = Trial { order: written_order, survey: smooth }
-    return Outcome { written: perfect, best: perfect }
+      and survey.run_if_no_freeze(Disc(story, written_order)) is some(figures) {
+    kept = Trial { order: written_order, survey: figures }
+    return Outcome { written: kept, best: kept }
   }
 
   tries_all =
@@ -228,7 +229,10 @@ fn refine(story: Story, aim: Aim, take start: Trial, effort: Int) -> Trial {
   for _ in 0..max_rounds {
     invariant is_true_trial(story, best)
 
-    if best.survey.total() == 0 or spent + moves_per_round * best.survey.steps > effort { break }
+    if not best.survey.has_freeze() or spent + moves_per_round * best.survey.steps > effort {
+      break
+    }
+
     sore = sore_branches(story, aim, current.survey)
     orders =
       List.filled_by(moves_per_round, _ => propose(story.pins, current.order, sore, edit rng))

@@ -27,8 +27,12 @@ pub fn Survey.total(self) -> Size {
   @pauses.values().sum(pause => pause.longest) + @stalls.sum()
 }
 
-pub spec fn Survey.has_freeze(self) -> Bool {
-  (any _, pause in @pauses { pause.longest > 0 }) or any ticks in @stalls { ticks > 0 }
+// Whether any player could meet a pause or a stall. The wait for the first picture doesn't count.
+pub fn Survey.has_freeze(self) -> Bool {
+  claim result
+    == ((any _, pause in @pauses { pause.longest > 0 }) or any ticks in @stalls { ticks > 0 })
+
+  @pauses.any((_, pause) => pause.longest > 0) or @stalls.any(ticks => ticks > 0)
 }
 
 pub fn Survey.longest(self, freeze: Freeze) -> Size {
@@ -38,46 +42,30 @@ pub fn Survey.longest(self, freeze: Freeze) -> Size {
   }
 }
 
-pub fn run(disc: Disc) -> Survey { finish(disc, search_until_freeze(disc)) }
+// This stops at the first freeze and then carries on, which costs nothing. It's so that it begins
+// with the same call as `run_if_no_freeze`, which is how the prover knows that the two agree.
+pub fn run(disc: Disc) -> Survey {
+  var surveyor = explore_to_first_freeze(disc)
+  if surveyor.has_freeze { surveyor.explore(disc, :end) }
+  surveyor.found
+}
 
-// The survey of a disc that has no pause or stall. It gives up at the first scene that shows one.
-pub fn run_if_smooth(disc: Disc) -> Survey? {
+// The same survey if the disc has no freeze, and otherwise none. It gives up at the first scene
+// that shows one, which usually costs far less than a whole survey.
+pub fn run_if_no_freeze(disc: Disc) -> Survey? {
   claim if run(disc) returns whole { (result is none) == whole.has_freeze() }
   claim if result is some(found) { run(disc) returns _ and identical(found, run(disc)) }
 
-  search = search_until_freeze(disc)
-  if search.has_frozen { none } else { finish(disc, search) }
+  surveyor = explore_to_first_freeze(disc)
+  if surveyor.has_freeze { none } else { surveyor.found }
 }
 
-fn search_until_freeze(disc: Disc) -> Search {
-  claim result.is_sound(disc) and (result.has_frozen or result.waiting.is_empty())
+fn explore_to_first_freeze(disc: Disc) -> Surveyor {
+  claim result.is_sound(disc) and (result.has_freeze or result.waiting.is_empty())
 
-  var cabinet = Cabinet(disc)
-  start_up = begin_scene(edit cabinet, disc)
-  stalls = List.filled(disc.story.scenes.size, Size(0))
-  var search = Search { found: Survey { start_up, pauses: Map(), stalls }, waiting: [cabinet] }
-  while not search.has_frozen and search.waiting.pop() is some(next) {
-    invariant search.is_sound(disc)
-
-    search.play_scene(disc, next, 0)
-  }
-
-  search
-}
-
-fn finish(disc: Disc, take begun: Search) -> Survey {
-  proved require begun.is_sound(disc), begun.has_frozen or begun.waiting.is_empty()
-
-  claim result.has_freeze() == old begun.has_frozen
-
-  var search = begun
-  while search.waiting.pop() is some(next) {
-    invariant search.is_sound(disc) and (search.has_frozen or search.waiting.is_empty())
-
-    search.play_scene(disc, next, 0)
-  }
-
-  search.found
+  var surveyor = Surveyor(disc)
+  surveyor.explore(disc, :first_freeze)
+  surveyor
 }
 
 // Runs until the scene's first frame has been shown, and returns the ticks that it waited.
@@ -99,22 +87,47 @@ fn begin_scene(edit cabinet: Cabinet, disc: Disc) -> Size {
   ticks
 }
 
-type Search {
+// A survey that's under way.
+type Surveyor {
   found: Survey,
   waiting: List<Cabinet>,               // each has just shown the first frame of a scene
   visited: Map<Cabinet, Size> = Map(),  // the most that a run had stalled when it got there
-  has_frozen: Bool = false,             // whether `found` has a pause or a stall yet
+  has_freeze: Bool = false,             // whether `found` has one yet, without looking through it
 }
 
-spec fn Search.is_sound(self, disc: Disc) -> Bool {
-  @has_frozen == @found.has_freeze() and every cabinet in @waiting { cabinet.is_sound(disc) }
+spec fn Surveyor.is_sound(self, disc: Disc) -> Bool {
+  @has_freeze == @found.has_freeze() and every cabinet in @waiting { cabinet.is_sound(disc) }
+}
+
+fn Surveyor.new(disc: Disc) -> Surveyor {
+  var cabinet = Cabinet(disc)
+  start_up = begin_scene(edit cabinet, disc)
+  stalls = List.filled(disc.story.scenes.size, Size(0))
+  Surveyor { found: Survey { start_up, pauses: Map(), stalls }, waiting: [cabinet] }
+}
+
+type Until = first_freeze | end
+
+// Plays the scenes that are waiting, and those that they lead to.
+fn Surveyor.explore(edit self, disc: Disc, until: Until) {
+  proved require @is_sound(disc)
+
+  claim @is_sound(disc) and (@has_freeze or not old @has_freeze)
+  claim @waiting.is_empty() or (until is :first_freeze and @has_freeze)
+
+  while @waiting.pop() is some(next) {
+    invariant @is_sound(disc) and (@has_freeze or not old @has_freeze)
+
+    @play_scene(disc, next, 0)
+    if until is :first_freeze and @has_freeze { return }
+  }
 }
 
 // Plays on to the next scene without pressing, and also tries each press on the way.
-fn Search.play_scene(edit self, disc: Disc, take start: Cabinet, stalled_before: Size) {
+fn Surveyor.play_scene(edit self, disc: Disc, take start: Cabinet, stalled_before: Size) {
   proved require @is_sound(disc), start.is_sound(disc)
 
-  claim @is_sound(disc) and (@has_frozen or not old @has_frozen)
+  claim @is_sound(disc) and (@has_freeze or not old @has_freeze)
 
   var cabinet = start, stalled = stalled_before
   var at_rest: Cabinet? = none  // as it was when a hold last changed the buffer
@@ -136,7 +149,7 @@ fn Search.play_scene(edit self, disc: Disc, take start: Cabinet, stalled_before:
       }
       :frozen => {
         stalled += 1
-        @has_frozen = true
+        @has_freeze = true
         @found.stalls[from] = max(@found.stalls[from], stalled)
       }
       :held => {
@@ -155,7 +168,7 @@ fn Search.play_scene(edit self, disc: Disc, take start: Cabinet, stalled_before:
 
   ticks = begin_scene(edit cabinet, disc)
   @found.steps += ticks + 1
-  if ticks > 0 { @has_frozen = true }
+  if ticks > 0 { @has_freeze = true }
   branch = Branch { from, to: cabinet.scene() }
   edit pause = @found.pauses.get_or_insert(branch, Pause { shortest: ticks, longest: ticks })
   pause = Pause { shortest: min(pause.shortest, ticks), longest: max(pause.longest, ticks) }
@@ -163,10 +176,10 @@ fn Search.play_scene(edit self, disc: Disc, take start: Cabinet, stalled_before:
 }
 
 // A pressed cabinet has no more to decide in this scene, so this recurses only one level.
-fn Search.try_buttons(edit self, disc: Disc, undecided: Cabinet, stalled: Size) {
+fn Surveyor.try_buttons(edit self, disc: Disc, undecided: Cabinet, stalled: Size) {
   proved require @is_sound(disc), undecided.is_sound(disc)
 
-  claim @is_sound(disc) and (@has_frozen or not old @has_frozen)
+  claim @is_sound(disc) and (@has_freeze or not old @has_freeze)
 
   :choice(choice) =
     disc.story.scenes[undecided.scene()].exit else panic("only a choice opens a prompt")
@@ -178,7 +191,7 @@ fn Search.try_buttons(edit self, disc: Disc, undecided: Cabinet, stalled: Size) 
 }
 
 // Returns false if going on from here would find nothing new.
-fn Search.visit(edit self, cabinet: Cabinet, stalled: Size) -> Bool {
+fn Surveyor.visit(edit self, cabinet: Cabinet, stalled: Size) -> Bool {
   if @visited.get(cabinet) is some(most) and most >= stalled { return false }
   @visited[cabinet] = stalled
   true

@@ -9,7 +9,7 @@ test "the survey finds just the freezes that trying everything does" (seed: u32)
   disc = Disc(story, samples.random_order(story, seed))
   survey = run(disc)
   expect Survey { ..survey, steps: 0 } == plain_survey(disc)
-  expect run_if_smooth(disc) == if survey.total() == 0 { some(survey) } else { none }
+  expect run_if_no_freeze(disc) == if survey.total() == 0 { some(survey) } else { none }
   expect survey.pauses.size == story.scenes.sum(scene => scene.branches().size)
 }
 
