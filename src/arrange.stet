@@ -164,7 +164,7 @@ fn first_drafts(story: Story) -> List<List<SceneId>> {
   starts = [story.written_order(), story.breadth_first(), sketch.run(story)]
   var drafts: List<List<SceneId>> = [story.pins.put_in_place(story.written_order())]
   for order in parallel.map(starts, start => draft.tighten(story, start)) {
-    drafts.push_unique(story.pins.put_in_place(order))
+    drafts.push_unique(order)
   }
 
   drafts

@@ -9,6 +9,8 @@ const max_passes = 24
 // Slides one loose scene at a time to the place where the hops strain least, and keeps the pins in
 // place. A branch's strain is multiplied by its weight, if it has one.
 pub fn tighten(story: Story, order: [SceneId], weights: Map<Branch, F64> = Map()) -> List<SceneId> {
+  claim story.pins.are_in_place(result)
+
   var draft = Draft(story, order, weights)
   for _ in 0..max_passes {
     before = copy draft.order
@@ -16,11 +18,11 @@ pub fn tighten(story: Story, order: [SceneId], weights: Map<Branch, F64> = Map()
     if draft.order == before { break }
   }
 
-  story.pins.put_in_place(draft.order)
+  story.pins.put_in_place(draft.order)  // A draft's order has only the loose scenes.
 }
 
-// The strain on all the hops between two scenes, which is what `tighten` makes smaller.
-pub fn strain(story: Story, order: [SceneId]) -> F64 {
+// The strain on all of an order's hops, which is what `tighten` makes smaller.
+pub fn total_strain(story: Story, order: [SceneId]) -> F64 {
   draft = Draft(story, order, Map())
   draft.hops.sum(hops => hops.sum(hop => draft.hop_strain(hop))) / 2.0  // Each is listed twice.
 }
@@ -73,9 +75,9 @@ fn Draft.slide(edit self, scene: SceneId) {
     var change = 0.0
     while @places[scene] != end {
       other = @neighbor(scene, end)
-      before = @strain(scene, other)
+      before = @strain_around(scene, other)
       @trade_places(scene, other)
-      change += @strain(scene, other) - before
+      change += @strain_around(scene, other) - before
       if change < least { (best, least) = (@places[scene], change) }
     }
 
@@ -105,9 +107,8 @@ fn Draft.trade_places(edit self, a: SceneId, b: SceneId) {
   @places.swap(a, b)
 }
 
-// The strain on all the hops that trading the two would change. It's the square of a hop's length,
-// since the buffer can hide several short seeks but not one long one.
-fn Draft.strain(self, a: SceneId, b: SceneId) -> F64 {
+// The strain on just the hops that trading these two neighbors would change.
+fn Draft.strain_around(self, a: SceneId, b: SceneId) -> F64 {
   var total = 0.0
   for hop in @hops[a] { total += @hop_strain(hop) }
   for hop in @hops[b] {
@@ -124,6 +125,8 @@ fn Draft.strain(self, a: SceneId, b: SceneId) -> F64 {
   total
 }
 
+// It goes by the square of the hop's length, since the buffer can hide several short seeks but not
+// one long one.
 fn Draft.hop_strain(self, hop: Hop) -> F64 {
   hop.weight * F64(@starts[hop.to] - @starts[hop.from] - @sizes[hop.from]).powi(2)
 }

@@ -19,7 +19,7 @@ test "a chain of scenes is put in the order that it plays" {
   expect tighten(story, story.written_order()) == [0, 3, 2, 1]
 }
 
-fn total_strain(story: Story, order: [SceneId]) -> Int {
+fn plain_strain(story: Story, order: [SceneId]) -> Int {
   starts = Layout(story.scene_sectors(), order).starts
   var total = 0
   for from, scene in story.scenes {
@@ -36,16 +36,16 @@ test "tightening ends where moving any one scene wouldn't help" (seed: u32) {
   before = samples.random_order(story, seed)
   after = tighten(story, before)
   expect after.sorted() == story.written_order()
-  expect total_strain(story, after) <= total_strain(story, before)
-  expect strain(story, before) - strain(story, after)
-    == F64(total_strain(story, before) - total_strain(story, after))
+  expect plain_strain(story, after) <= plain_strain(story, before)
+  expect total_strain(story, before) - total_strain(story, after)
+    == F64(plain_strain(story, before) - plain_strain(story, after))
 
   for from in 0..after.size {
     for to in 0..after.size {
       var moved = copy after
       scene = moved.remove(from)
       moved.insert(to, scene)
-      expect total_strain(story, moved) >= total_strain(story, after)
+      expect plain_strain(story, moved) >= plain_strain(story, after)
     }
   }
 }
@@ -66,7 +66,7 @@ test "around pins, tightening ends where moving any one loose scene wouldn't hel
   before = samples.random_order(story, seed)
   after = tighten(story, before)
   expect after.sorted() == story.written_order() and story.pins.are_in_place(after)
-  expect total_strain(story, after) <= total_strain(story, story.pins.put_in_place(before))
+  expect plain_strain(story, after) <= plain_strain(story, story.pins.put_in_place(before))
 
   loose = story.pins.loose_scenes(after)
   for from in 0..loose.size {
@@ -74,7 +74,7 @@ test "around pins, tightening ends where moving any one loose scene wouldn't hel
       var moved = copy loose
       scene = moved.remove(from)
       moved.insert(to, scene)
-      expect total_strain(story, story.pins.put_in_place(moved)) >= total_strain(story, after)
+      expect plain_strain(story, story.pins.put_in_place(moved)) >= plain_strain(story, after)
     }
   }
 }

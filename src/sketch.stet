@@ -1,5 +1,6 @@
 // The overall shape of a layout. A draft only slides a scene a short way, so it can't close a long
 // loop, or bring the story round to a far pin. A sketch does those, and leaves the details to it.
+import graph
 import ./draft
 import ./pins { Pins }
 import ./story { Story, SceneId }
@@ -12,7 +13,7 @@ pub fn run(story: Story) -> List<SceneId> {
   neighbors = find_neighbors(story)
   sweeps = roots(story.pins, sweep(neighbors, 0)).map(root => sweep(neighbors, root))
   sketches = (sweeps + sweeps.map(order => order.reversed())).map(order => fold(story.pins, order))
-  sketches.min_by(order => draft.strain(story, order)) else panic("there's always a root")
+  sketches.min_by(order => draft.total_strain(story, order)) else panic("there's always a root")
 }
 
 // For each scene, those that it leads to or that lead to it.
@@ -31,13 +32,7 @@ fn find_neighbors(story: Story) -> List<List<SceneId>> {
 // All the scenes, nearest to the root first. It follows branches backward too, so it goes both ways
 // round a loop, and lays the two halves side by side.
 fn sweep(neighbors: [List<SceneId>], root: SceneId) -> List<SceneId> {
-  var found = Set.of([root]), done = 0
-  while done < found.size {
-    found.extend(neighbors[found.key_at(done)])
-    done += 1
-  }
-
-  found.into_list()
+  graph.reachable([root], scene => neighbors[scene]).into_list()
 }
 
 // The scenes to try at an edge of the disc: some from all along the order, and the outermost pins.

@@ -1,4 +1,5 @@
 // A cartoon as its designer describes it, before it has a place on the disc.
+import graph
 import ./machine { Machine, Amount, LimitMs }
 import ./pins { Pins }
 import ./timing { Timing }
@@ -152,14 +153,7 @@ pub fn Scene.branches(self) -> List<SceneId> {
 
 // The scenes that a player can reach, with those that take fewer branches first.
 pub fn Story.breadth_first(self) -> List<SceneId> {
-  var found = Set<SceneId>(), done = 0
-  found.add(0)
-  while done < found.size {
-    found.extend(@scenes[found.key_at(done)].branches())
-    done += 1
-  }
-
-  found.into_list()
+  graph.reachable([SceneId(0)], scene => @scenes[scene].branches()).into_list()
 }
 
 pub fn Story.scene_sectors(self) -> List<Size> { @scenes.map(scene => scene.sectors()) }
