@@ -1,4 +1,7 @@
+import random
+import ./draft
 import ./exhaustive { plain_excess, plain_longest, plain_survey }
+import ./pins { Pins }
 import ./samples
 import ./script
 
@@ -6,13 +9,13 @@ const teapot: [u8] = embed "../examples/teapot.story"
 
 test "the example's seeks are all hidden" {
   set_time_limit(120s)
-  outcome = search(script.parse(teapot))
+  outcome = choose(script.parse(teapot))
   expect outcome.written.survey.total() > 100 and outcome.best.survey.total() == 0
 }
 
 test "the answer is an order of the scenes, with its own survey, and no worse" (seed: u32) {
   story = samples.random_story(seed)
-  outcome = search(story, effort: 20_000)
+  outcome = choose(story, effort: 20_000)
   expect outcome.best.order.sorted() == story.written_order()
   expect outcome.best.survey == survey.run(Disc(story, outcome.best.order))
   expect outcome.written == keep_order(story).best
@@ -30,14 +33,14 @@ test "for some tiny stories, it finds the best of all the orders" {
       :total_only,
       all_orders(story.written_order()).map(order => try_order(story, order)),
     )
-    expect search(story, effort: 300_000).best.survey.total() == least.survey.total()
+    expect choose(story, effort: 300_000).best.survey.total() == least.survey.total()
   }
 }
 
 // A story has no other way to say that the player can take as long as they like.
 test "a choice that lasts an hour doesn't spoil the example's layout" {
   set_time_limit(120s)
-  outcome = search(script.parse(teapot.replace("for 3000 ms", "for 3600000 ms")))
+  outcome = choose(script.parse(teapot.replace("for 3000 ms", "for 3600000 ms")))
   expect outcome.best.survey.total() == 0
 }
 
@@ -48,7 +51,7 @@ fn plain_score(story: Story, order: [SceneId]) -> (Int, Int) {
 
 test "with limits, it's better by excess and then by total, or it's the story's order" (seed: u32) {
   story = samples.with_random_limits(samples.random_story(seed, 9), seed)
-  order = search(story, effort: 50_000).best.order
+  order = choose(story, effort: 50_000).best.order
   expect order == story.written_order()
     or plain_score(story, order) < plain_score(story, story.written_order())
 }
@@ -66,7 +69,7 @@ test "a small story with a limit gets the first of its best orders, whatever the
 ) {
   story = samples.with_random_limits(samples.random_story(seed, 5), seed)
   ranked = all_orders(story.written_order()).map(order => (plain_score(story, order), copy order))
-  expect search(story, effort: 0).best.order == ranked.sorted()[0].1
+  expect choose(story, effort: 0).best.order == ranked.sorted()[0].1
 }
 
 test "with 160 sectors, the example's winning route can do without pauses" {
@@ -77,28 +80,15 @@ test "with 160 sectors, the example's winning route can do without pauses" {
   }
 
   story = script.parse(text)
-  found = plain_survey(Disc(story, search(story).best.order))
+  found = plain_survey(Disc(story, choose(story).best.order))
   expect story.limits.all.map(limit => plain_longest(found, limit)) == [0, 0, 0, 0, 0]
 }
 
 test "limits never give a worse score than the order that's found without them" (seed: u32) {
   free = samples.random_story(seed, 9)
   story = samples.with_random_limits(free, seed)
-  expect plain_score(story, search(story, effort: 50_000).best.order)
-    <= plain_score(story, search(free, effort: 50_000).best.order)
-}
-
-test "the search works on the branches behind a missed limit, and on no others" {
-  story = samples.small_story(
-    8,
-    "max_stall_ms 100;scene a;frames 1 1;choice at 1 for 1 ms;"
-      + "on x b within 0 ms;then c;scene b;frames 1 1;then a;scene c;frames 1 1;then d;scene d;frames 1 1",
-  )
-  var found = keep_order(story).best.survey
-  for branch in found.pauses.keys() { found.pauses[branch].longest = 5 }
-  found.stalls = [1, 1, 1, 2]
-  expect behind_misses(story, found).map(branch => (branch.from, branch.to)).sorted()
-    == [(0, 1), (0, 1), (0, 2), (2, 3), (2, 3)]
+  expect plain_score(story, choose(story, effort: 50_000).best.order)
+    <= plain_score(story, choose(free, effort: 50_000).best.order)
 }
 
 fn random_pinned_story(seed: u32, max_scenes: Int, has_limits: Bool) -> Story {
@@ -120,7 +110,7 @@ test "a small story gets the first of its best pinned orders, unless that's wors
     .map(order => (plain_score(story, order), copy order))
     .sorted()[0]
   is_worse = least > plain_score(story, story.written_order())
-  expect search(story, effort: 0).best.order == if is_worse { story.written_order() } else { first }
+  expect choose(story, effort: 0).best.order == if is_worse { story.written_order() } else { first }
 }
 
 test "a search keeps its pins, unless that's worse than the story's own order" (
@@ -128,7 +118,7 @@ test "a search keeps its pins, unless that's worse than the story's own order" (
   has_limits: Bool,
 ) {
   story = random_pinned_story(seed, 9, has_limits)
-  outcome = search(story, effort: 50_000)
+  outcome = choose(story, effort: 50_000)
   own = plain_score(story, story.written_order())
   expect outcome.written == keep_order(story).best
   expect outcome.best.order.sorted() == story.written_order()
@@ -146,7 +136,7 @@ test "the example can begin with its opening and end with its ending" {
       .replace("scene drawbridge", "scene drawbridge place 1")
       .replace("scene teapot", "scene teapot place 15")
   )
-  best = search(story).best
+  best = choose(story).best
   expect [0, 14].map(place => story.scenes[best.order[place]].name) == ["drawbridge", "teapot"]
   expect story.machine.ms_of(best.survey.start_up) == 42
   expect story.machine.ms_of(best.survey.total()) <= 250
@@ -163,28 +153,17 @@ test "with all but a few of the example's scenes pinned, it finds the best order
   }
 
   story = Story(free.machine, free.scenes, free.limits, pins)
-  least = all_orders(loose).map(order => try_with_pins(story, order).survey.total()).min()
-  best = search(story, effort: 3_000_000).best
+  least =
+    all_orders(loose).map(order => try_order(story, pins.put_in_place(order)).survey.total()).min()
+  best = choose(story, effort: 3_000_000).best
   expect plainly_keeps_pins(story, best.order) and best.survey.total() == least
-}
-
-test "a move for a sore branch takes its loose end to its pinned one" {
-  pins = Pins { by_place: Map.of_pairs([(0, 0)]) }
-  order = List.filled_by(100, id => SceneId(id))
-  sore = [each(Branch { from: 0, to: 99 }, Branch { from: 99, to: 0 })]
-  var rng = random.new(0)
-  moves = List.filled_by(200, _ => pins.put_in_place(propose(pins, order, sore, edit rng)))
-  expect moves.all(moved => moved.sorted() == order)
-
-  // Half of them aren't blind.
-  expect moves.count(moved => moved[..4].has(99)) > 80
 }
 
 // The search doesn't promise this either. It gets no moves, as a large story has time for few.
 test "a long loop is laid out with no freeze" {
   set_time_limit(120s)
   story = samples.corridor(each(0..8), true)
-  expect search(story, effort: 0).best.survey.total() == 0
+  expect choose(story, effort: 0).best.survey.total() == 0
 }
 
 test "any scene of a long story can be pinned anywhere, with no freeze" {
@@ -196,6 +175,6 @@ test "any scene of a long story can be pinned anywhere, with no freeze" {
   scene = [0, free.breadth_first()[count - 1], rng.below(count)][seed % 3]
   place = [0, count - 1, rng.below(count)][seed / 3 % 3]
   pins = Pins { by_place: Map.of_pairs([(place, scene)]) }
-  best = search(Story(free.machine, free.scenes, free.limits, pins), effort: 0).best
+  best = choose(Story(free.machine, free.scenes, free.limits, pins), effort: 0).best
   expect best.order[place] == scene and best.survey.total() == 0
 }

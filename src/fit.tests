@@ -14,7 +14,7 @@ fn plainly_serves(story: Story, sectors: Int, keeps_order: Bool) -> Bool {
     story.limits,
     story.pins,
   )
-  order = if keeps_order { story.written_order() } else { arrange.search(resized).best.order }
+  order = if keeps_order { story.written_order() } else { arrange.choose(resized).best.order }
   misses_a_pin = story.pins.by_place.any((place, scene) => order[place] != scene)
   if misses_a_pin and not keeps_order { return false }
   found = plain_survey(Disc(resized, order))

@@ -108,7 +108,7 @@ fn run(options: Options) -> Answer {
       order = if options.keep_order {
         story.written_order()
       } else {
-        arrange.search(story).best.order
+        arrange.choose(story).best.order
       }
 
       Answer {
