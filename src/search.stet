@@ -90,7 +90,9 @@ fn refine(story: Story, aim: Aim, take start: Trial, effort: Int) -> Trial {
 
     // While a limit is missed, it also goes on from an order that's a little worse, since the way
     // to meet one limit often leads through missing another.
-    if cost <= least or (least.0 > 0 and cost.0 <= least.0 + max_setback) { current = winner }
+    if cost <= least or (least.excess > 0 and cost.excess <= least.excess + max_setback) {
+      current = winner
+    }
   }
 
   best

@@ -2,7 +2,7 @@
 import ./disc { Disc }
 import ./story { Story, SceneId }
 import ./survey { Survey }
-import ./verdict { score }
+import ./verdict { Score, score }
 
 pub data Trial { order: List<SceneId>, survey: Survey }
 
@@ -21,9 +21,9 @@ pub spec fn is_true_trial(story: Story, trial: Trial) -> Bool {
 
 pub type Aim = total_only | limits_first
 
-pub fn Aim.cost(self, story: Story, survey: Survey) -> (Size, Size) {
+pub fn Aim.cost(self, story: Story, survey: Survey) -> Score {
   match self {
-    :total_only => (0, survey.total())
+    :total_only => Score { excess: 0, total: survey.total() }
     :limits_first => score(story, survey)
   }
 }

@@ -33,11 +33,15 @@ pub fn total_excess(story: Story, survey: Survey) -> Size {
   story.limits.all.sum(limit => excess(story, survey, limit))
 }
 
-// What a layout is judged by. Less is better.
-pub fn score(story: Story, survey: Survey) -> (Size, Size) {
-  claim (result == (0, 0)) != survey.has_freeze()
+// What a layout is judged by, in ticks. Less excess is better, and then a smaller total.
+pub data Score { excess: Size, total: Size }
 
-  (total_excess(story, survey), survey.total())
+Score is Ordered
+
+pub fn score(story: Story, survey: Survey) -> Score {
+  claim (result == Score { excess: 0, total: 0 }) != survey.has_freeze()
+
+  Score { excess: total_excess(story, survey), total: survey.total() }
 }
 
 // The greatest excess comes first, and ties keep the order that the story's limits have.
