@@ -10,6 +10,7 @@ import ./verdict { score }
 // A story with a limit or a pin, and no more scenes than this, gets the best order there is.
 const max_scenes_to_try_all = 5
 
+// `best` is the order to use, which may be the written one.
 pub data Outcome { written: Trial, best: Trial }
 
 pub fn run(story: Story, keeps_order: Bool) -> Outcome {
@@ -69,29 +70,44 @@ pub fn choose(story: Story, effort: Int = search.default_effort) -> Outcome {
     search.first_drafts never called and pinned_orders never called and search.improve never called
   }
 
-  written_order = story.written_order()
-  if story.pins.are_in_place(written_order)
-      and survey.run_if_no_freeze(Disc(story, written_order)) is some(figures) {
-    kept = Trial { order: written_order, survey: figures }
-    return Outcome { written: kept, best: kept }
-  }
-
-  tries_all =
-    (story.limits.are_set or story.pins.are_set()) and story.scenes.size <= max_scenes_to_try_all
-  orders = if tries_all { pinned_orders(story) } else { search.first_drafts(story) }
-  trials = parallel.map(orders, order => try_order(story, order))
-  written = if trials[0].order == written_order {
-    trials[0]
+  if try_if_unbeatable(story) is some(written) {
+    Outcome { written, best: written }
+  } else if should_try_all(story) {
+    try_all(story)
   } else {
-    try_order(story, written_order)
+    improve_drafts(story, effort)
   }
+}
 
-  found = if tries_all {
-    best_of(story, :limits_first, trials)
-  } else {
-    search.improve(story, trials, effort)
-  }
+// The written order's trial, if it has its pins in place and no freeze.
+fn try_if_unbeatable(story: Story) -> Trial? {
+  order = story.written_order()
+  if not story.pins.are_in_place(order) { return none }
+  Trial { order, survey: try survey.run_if_no_freeze(Disc(story, order)) }
+}
 
+fn should_try_all(story: Story) -> Bool {
+  (story.limits.are_set or story.pins.are_set()) and story.scenes.size <= max_scenes_to_try_all
+}
+
+fn try_all(story: Story) -> Outcome {
+  trials = parallel.map(pinned_orders(story), order => try_order(story, order))
+  settle(story, written_trial(story, trials), best_of(story, :limits_first, trials))
+}
+
+fn improve_drafts(story: Story, effort: Int) -> Outcome {
+  drafts = parallel.map(search.first_drafts(story), order => try_order(story, order))
+  settle(story, written_trial(story, drafts), search.improve(story, drafts, effort))
+}
+
+// The written order has been tried with the others, unless it has a pin out of place. Looking for
+// it among them saves a survey.
+fn written_trial(story: Story, tried: [Trial]) -> Trial {
+  order = story.written_order()
+  tried.first_where(trial => trial.order == order) else try_order(story, order)
+}
+
+fn settle(story: Story, take written: Trial, take found: Trial) -> Outcome {
   Outcome { written, best: if should_replace(story, written, found) { found } else { written } }
 }
 
