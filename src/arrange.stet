@@ -13,8 +13,35 @@ const max_scenes_to_try_all = 5
 // `best` is the order to use, which may be the written one.
 pub data Outcome { written: Trial, best: Trial }
 
-pub fn run(story: Story, keeps_order: Bool) -> Outcome {
-  if keeps_order { keep_order(story) } else { choose(story) }
+// Whether scenes may move. Other modules only pass it on, and ask this one what it means.
+pub type Mode = rearrange | keep_order
+
+// Pins don't count when no scene may move.
+pub fn Mode.has_pins_to_keep(self, story: Story) -> Bool {
+  self is :rearrange and story.pins.are_set()
+}
+
+pub fn Mode.misses_a_pin(self, story: Story, order: [SceneId]) -> Bool {
+  @has_pins_to_keep(story) and not story.pins.are_in_place(order)
+}
+
+pub fn run(story: Story, mode: Mode) -> Outcome {
+  match mode {
+    :rearrange => choose(story)
+    :keep_order => keep_order(story)
+  }
+}
+
+// The order that `run` gives, for a caller that needs no figures. That saves a survey when the
+// written order is kept.
+pub fn order_only(story: Story, mode: Mode) -> List<SceneId> {
+  claim result == run(story, mode).best.order
+  claim if mode is :keep_order { survey.run never called }
+
+  match mode {
+    :rearrange => choose(story).best.order
+    :keep_order => story.written_order()
+  }
 }
 
 fn keep_order(story: Story) -> Outcome {

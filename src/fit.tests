@@ -37,7 +37,7 @@ fn check_size(story: Story, keeps_order: Bool) {
     .filter(sectors => plainly_serves(story, sectors, keeps_order))
     .min()
 
-  found = run(story, keeps_order)
+  found = run(story, if keeps_order { :keep_order } else { :rearrange })
   expect (found is none) == (first is none)
   if found is some(fit) and first is some(most) {
     expect fit.sectors() <= most and plainly_serves(story, fit.sectors(), keeps_order)
@@ -47,7 +47,7 @@ fn check_size(story: Story, keeps_order: Bool) {
 
 // The lines are separated by semicolons.
 fn size_for(lines: Str) -> Amount? {
-  run(script.parse(lines.replace(";", "\n")), false)?.sectors()
+  run(script.parse(lines.replace(";", "\n")), :rearrange)?.sectors()
 }
 
 test "with loose limits, the buffer comes down to the largest frame" {

@@ -2,7 +2,7 @@
 import cli
 import io
 import system
-import ./arrange { Outcome }
+import ./arrange { Mode, Outcome }
 import ./disc { Disc }
 import ./fit
 import ./replay
@@ -31,37 +31,35 @@ fn read_story(file: cli.FileOrDash) -> Story {
 
 data Answer { text: Text, misses_a_limit: Bool = false, misses_a_pin: Bool = false }
 
-fn plan(story: Story, outcome: Outcome) -> Answer {
+fn plan(story: Story, outcome: Outcome, mode: Mode) -> Answer {
   claim result.misses_a_limit != verdict.are_all_met(story, outcome.best.survey)
-  claim result.misses_a_pin != story.pins.are_in_place(outcome.best.order)
+  claim result.misses_a_pin != (mode is :keep_order or story.pins.are_in_place(outcome.best.order))
 
   best = outcome.best
   Answer {
     text: report.plan(Disc(story, best.order), best.survey, outcome.written.survey),
     misses_a_limit: not verdict.misses(story, best.survey).is_empty(),
-    misses_a_pin: not story.pins.are_in_place(best.order),
+    misses_a_pin: mode.misses_a_pin(story, best.order),
   }
 }
 
-fn fit_buffer(story: Story, keeps_order: Bool) -> Answer {
+fn fit_buffer(story: Story, mode: Mode) -> Answer {
   // A buffer is only called enough if the plan that's printed with it meets all the story's limits.
   claim before report.plan(disc, figures, _) {
     disc.story.limits == story.limits and verdict.are_all_met(disc.story, figures)
   }
 
   // That plan has all the story's pins in place too, unless it was told to move no scene.
-  claim before report.plan(disc, _, _) { keeps_order or story.pins.are_in_place(disc.layout.order) }
+  claim before report.plan(disc, _, _) {
+    mode is :keep_order or story.pins.are_in_place(disc.layout.order)
+  }
 
   if not story.limits.are_set {
     fail script.Mistake { line: 1, message: "the story has no limit to fit the buffer to" }
   }
 
-  found = fit.run(story, keeps_order) else {
-    with_pins = if story.pins.are_set() and not keeps_order {
-      " with the pins in place"
-    } else {
-      ""
-    }
+  found = fit.run(story, mode) else {
+    with_pins = if mode.has_pins_to_keep(story) { " with the pins in place" } else { "" }
 
     return Answer {
       text: "No buffer that was tried meets every limit{with_pins}.\n",
@@ -69,7 +67,7 @@ fn fit_buffer(story: Story, keeps_order: Bool) -> Answer {
     }
   }
 
-  answer = plan(found.story, found.outcome)
+  answer = plan(found.story, found.outcome, mode)
   Answer { ..answer, text: "A buffer of {found.sectors()} sectors is enough.\n\n{answer.text}" }
 }
 
@@ -96,24 +94,20 @@ fn run(options: Options) -> Answer {
   claim before report.plan(disc, _, _) { is_pinned_or_as_written(disc) }
   claim before replay.play(disc, _) { is_pinned_or_as_written(disc) }
 
+  mode = if options.keep_order { Mode.keep_order } else { Mode.rearrange }
   match options.command {
     :plan(file) => {
       story = read_story(file)
-      plan(story, arrange.run(story, options.keep_order))
+      plan(story, arrange.run(story, mode), mode)
     }
-    :fit(file) => fit_buffer(read_story(file), options.keep_order)
+    :fit(file) => fit_buffer(read_story(file), mode)
     :play(file, words) => {
       moves = words.map(word => replay.parse_move(word))
       story = read_story(file)
-      order = if options.keep_order {
-        story.written_order()
-      } else {
-        arrange.choose(story).best.order
-      }
-
+      order = arrange.order_only(story, mode)
       Answer {
         text: replay.play(Disc(story, order), moves),
-        misses_a_pin: not story.pins.are_in_place(order),
+        misses_a_pin: mode.misses_a_pin(story, order),
       }
     }
   }
@@ -134,7 +128,7 @@ fn main() -> u8 {
   }
 
   io.with_stdout(add => add(answer.text)) catch e { return complain(3, "output was lost: {e}") }
-  if answer.misses_a_pin and not options.keep_order {
+  if answer.misses_a_pin {
     io.print_error(
       "cabinet: the pins weren't used: each order tried with them was worse than the story's own"
     )
