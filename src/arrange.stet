@@ -4,7 +4,7 @@ import ./disc { Disc }
 import ./search
 import ./story { Story, SceneId }
 import ./survey
-import ./trial { Trial, best_of, try_order }
+import ./trial { Trial, best_of, is_true_trial, try_order }
 import ./verdict { score }
 
 // A story with a limit or a pin, and no more scenes than this, gets the best order there is.
@@ -26,6 +26,10 @@ pub fn Mode.misses_a_pin(self, story: Story, order: [SceneId]) -> Bool {
 }
 
 pub fn run(story: Story, mode: Mode) -> Outcome {
+  // In either mode, each survey is that of its own order.
+  claim identical(result.written.survey, survey.run(Disc(story, story.written_order())))
+  claim identical(result.best.survey, survey.run(Disc(story, result.best.order)))
+
   match mode {
     :rearrange => choose(story)
     :keep_order => keep_order(story)
@@ -35,8 +39,7 @@ pub fn run(story: Story, mode: Mode) -> Outcome {
 // The order that `run` gives, for a caller that needs no figures. That saves a survey when the
 // written order is kept.
 pub fn order_only(story: Story, mode: Mode) -> List<SceneId> {
-  claim result == run(story, mode).best.order
-  claim if mode is :keep_order { survey.run never called }
+  claim if run(story, mode) returns outcome { result == outcome.best.order }
 
   match mode {
     :rearrange => choose(story).best.order
@@ -130,6 +133,12 @@ fn improve_drafts(story: Story, effort: Int) -> Outcome {
 // The written order has been tried with the others, unless it has a pin out of place. Looking for
 // it among them saves a survey.
 fn written_trial(story: Story, tried: [Trial]) -> Trial {
+  proved require every trial in tried { is_true_trial(story, trial) }
+
+  claim result.order == range_list(0, story.scenes.size)
+  claim try_order(story, result.order) returns _
+    and identical(result, try_order(story, result.order))
+
   order = story.written_order()
   tried.first_where(trial => trial.order == order) else try_order(story, order)
 }

@@ -20,6 +20,8 @@ const max_setback = 3  // ticks of excess
 
 // Drafts often agree, and a survey can be costly, so each is listed only once.
 pub fn first_drafts(story: Story) -> List<List<SceneId>> {
+  claim every order in result { story.pins.are_in_place(order) }
+
   starts = [story.written_order(), story.breadth_first(), sketch.run(story)]
   var drafts: List<List<SceneId>> = [story.pins.put_in_place(story.written_order())]
   for order in parallel.map(starts, start => draft.tighten(story, start)) {
