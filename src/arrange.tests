@@ -2,10 +2,8 @@ import random
 import ./draft
 import ./exhaustive { plain_excess, plain_longest, plain_survey }
 import ./pins { Pins }
-import ./samples
+import ./samples { teapot }
 import ./script
-
-const teapot: [u8] = embed "../examples/teapot.story"
 
 test "the example's seeks are all hidden" {
   set_time_limit(120s)
@@ -152,7 +150,7 @@ test "with all but a few of the example's scenes pinned, it finds the best order
     if not loose.has(scene) { pins.by_place[place] = scene }
   }
 
-  story = Story(free.machine, free.scenes, free.limits, pins)
+  story = samples.changed(free, pins: pins)
   least =
     all_orders(loose).map(order => try_order(story, pins.put_in_place(order)).survey.total()).min()
   best = choose(story, effort: 3_000_000).best
@@ -175,6 +173,6 @@ test "any scene of a long story can be pinned anywhere, with no freeze" {
   scene = [0, free.breadth_first()[count - 1], rng.below(count)][seed % 3]
   place = [0, count - 1, rng.below(count)][seed / 3 % 3]
   pins = Pins { by_place: Map.of_pairs([(place, scene)]) }
-  best = choose(Story(free.machine, free.scenes, free.limits, pins), effort: 0).best
+  best = choose(samples.changed(free, pins: pins), effort: 0).best
   expect best.order[place] == scene and best.survey.total() == 0
 }

@@ -1,5 +1,5 @@
 import random
-import ./samples { small_story }
+import ./samples { small_story, starved }
 import ./story { Story }
 
 // What's on screen, with . for a freeze, - for a hold and ! for a timeout. The player presses the
@@ -43,10 +43,6 @@ test "a story can lead back to its first scene" {
 
   expect film(story, 2).replace(". ", "") == "a1 ! / b1 / a1 / c1"
 }
-
-// The buffer holds one frame, so each read misses its sector or just catches it, and takes a turn.
-const starved = "scene a;frames 1-4 8;choice at 2 for 200 ms;on x b;then c;"
-  + "scene b;frames 1 1;scene c;frames 1 1"
 
 test "the timer stops while the picture waits for the disc" {
   story = small_story(8, starved)

@@ -1,16 +1,8 @@
 import ./samples { small_story }
-import ./script
 
 // A tick is 4 beats, a turn is 8, and the head crosses a track in 1. Each scene fills 10 tracks.
 fn crossroads(buffer_sectors: Int) -> Story {
-  script.parse("""
-    frame_rate 10
-    sector_bytes 1
-    sectors_per_turn 8
-    sectors_per_tick 4
-    settle_ms 0
-    track_us 25000
-    buffer_sectors {buffer_sectors}
+  scenes = """
     scene cross
       frames 1-40 2
       choice at 30 for 500 ms
@@ -24,7 +16,9 @@ fn crossroads(buffer_sectors: Int) -> Story {
       frames 1-40 2
     scene pit
       frames 1-40 2
-    """)
+    """
+
+  small_story(buffer_sectors, scenes, track_us: 25_000)
 }
 
 fn first_tour(story: Story, order: [SceneId]) -> List<(SceneId, Size)> {

@@ -2,18 +2,12 @@ import ./disc { Disc }
 import ./exhaustive { plain_excess, plain_survey }
 import ./machine { Machine }
 import ./samples
-import ./script
 
 // Whether the disc that `plan` would lay out has the pins that were asked for, and no player meets
 // a freeze on it that's over its limit.
 fn plainly_serves(story: Story, sectors: Int, keeps_order: Bool) -> Bool {
   if story.scenes.any(scene => scene.frames.any(frame => frame.sectors > sectors)) { return false }
-  resized = Story(
-    Machine { ..story.machine, buffer_sectors: sectors },
-    story.scenes,
-    story.limits,
-    story.pins,
-  )
+  resized = samples.changed(story, machine: Machine { ..story.machine, buffer_sectors: sectors })
   order = if keeps_order { story.written_order() } else { arrange.choose(resized).best.order }
   misses_a_pin = story.pins.by_place.any((place, scene) => order[place] != scene)
   if misses_a_pin and not keeps_order { return false }
@@ -45,10 +39,7 @@ fn check_size(story: Story, keeps_order: Bool) {
   }
 }
 
-// The lines are separated by semicolons.
-fn size_for(lines: Str) -> Amount? {
-  run(script.parse(lines.replace(";", "\n")), :rearrange)?.sectors()
-}
+fn size_for(lines: Str) -> Amount? { run(samples.parse_lines(lines), :rearrange)?.sectors() }
 
 test "with loose limits, the buffer comes down to the largest frame" {
   largest = each(1, 2, 7)

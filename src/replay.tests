@@ -1,6 +1,6 @@
 import random
 import ./model { Model }
-import ./samples { small_story }
+import ./samples { small_story, starved }
 
 // The timeline's rows, without its heading or its padding.
 fn rows_of(disc: Disc, moves: [Move]) -> List<Text> {
@@ -12,9 +12,6 @@ fn game(buffer_sectors: Int, scenes: Str, moves: Str) -> Text {
   rows_of(Disc(story, story.written_order()), moves.words().map(word => parse_move(word)))
     .join("; ")
 }
-
-const starved = "scene a;frames 1-4 8;choice at 2 for 200 ms;on x b;then c;"
-  + "scene b;frames 1 1;scene c;frames 1 1"
 
 test "a stall during a choice is added to the player's time" {
   expect game(8, starved, "x@299")

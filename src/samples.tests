@@ -3,21 +3,47 @@ import random
 import ./machine { Machine }
 import ./pins { Pins }
 import ./script
-import ./story { Story, Branch, Freeze, Limit, Limits }
+import ./story { Story, Scene, Branch, Freeze, Limit, Limits }
 
-// A tick is 100 ms or 4 beats, a turn is 2 ticks, and the head crosses a track in a tick.
-// The scenes' lines are separated by semicolons.
-pub fn small_story(buffer_sectors: Int, scenes: Str) -> Story {
-  script.parse("""
+pub const teapot: [u8] = embed "../examples/teapot.story"
+
+// Reads a story whose lines are separated by semicolons.
+pub fn parse_lines(lines: Str) -> Story { script.parse(lines.replace(";", "\n")) }
+
+// A tick is 100 ms or 4 beats, a turn is 2 ticks, and by default the head crosses a track in a
+// tick. The scenes' lines are separated by semicolons.
+pub fn small_story(buffer_sectors: Int, scenes: Str, track_us: Int = 100_000) -> Story {
+  parse_lines("""
     frame_rate 10
     sector_bytes 1
     sectors_per_turn 8
     sectors_per_tick 4
     settle_ms 0
-    track_us 100000
+    track_us {track_us}
     buffer_sectors {buffer_sectors}
-    {scenes.replace(";", "\n")}
+    {scenes}
     """)
+}
+
+// Scenes for a small story of 8 sectors. That buffer holds one frame, so each read misses its
+// sector or just catches it, and takes a turn.
+pub const starved = "scene a;frames 1-4 8;choice at 2 for 200 ms;on x b;then c;"
+  + "scene b;frames 1 1;scene c;frames 1 1"
+
+// The same story, apart from the parts that are given.
+pub fn changed(
+  story: Story,
+  machine: Machine? = none,
+  scenes: List<Scene>? = none,
+  limits: Limits? = none,
+  pins: Pins? = none,
+) -> Story {
+  Story(
+    machine else story.machine,
+    scenes else story.scenes,
+    limits else story.limits,
+    pins else story.pins,
+  )
 }
 
 // A small story on a small machine, so that full buffers, freezes and loops are all common. Few of
@@ -98,8 +124,7 @@ pub fn corridor(seed: Int, loops: Bool) -> Story {
 
   scenes.push("scene r{count};frames 1-16 1" + if loops { ";then r{again}" } else { "" })
   if rng.below(2) == 0 { rng.shuffle(edit scenes[1..]) }
-  story = small_story(24, scenes.join(";"))
-  Story(Machine { ..story.machine, track_us: 25_000 }, story.scenes, story.limits, story.pins)
+  small_story(24, scenes.join(";"), track_us: 25_000)
 }
 
 // The same story, with that many more ticks for each choice.
@@ -109,7 +134,7 @@ pub fn with_longer_choices(story: Story, ticks: Size) -> Story {
     if edit scene.exit is :choice(choice) { choice.ticks += ticks }
   }
 
-  Story(story.machine, scenes, story.limits, story.pins)
+  changed(story, scenes: scenes)
 }
 
 // The same story, with limits of up to eight ticks on about half of its branches and scenes.
@@ -125,7 +150,7 @@ pub fn with_random_limits(story: Story, seed: Int) -> Story {
     if rng.below(2) == 0 { all.push(Limit { freeze, ms }) }
   }
 
-  Story(story.machine, story.scenes, Limits { all, are_set: true }, story.pins)
+  changed(story, limits: Limits { all, are_set: true })
 }
 
 // The same story, with anything from one to all of its scenes pinned. Some keep their own places.
@@ -137,7 +162,7 @@ pub fn with_random_pins(story: Story, seed: Int) -> Story {
     pins.by_place[place] = order[place]
   }
 
-  Story(story.machine, story.scenes, story.limits, pins)
+  changed(story, pins: pins)
 }
 
 pub fn random_order(story: Story, seed: Int) -> List<Size> {

@@ -1,3 +1,5 @@
+import ./samples { parse_lines }
+
 const every_part = """
   # Every kind of line.
   frame_rate 10
@@ -72,9 +74,8 @@ test "Windows line endings and a byte-order mark make no difference" {
   expect parse("\u{feff}" + every_part.replace("\n", "\r\n")) == parse(every_part)
 }
 
-// The lines are separated by semicolons.
 fn complaint(lines: Str) -> Text {
-  _ = parse(lines.replace(";", "\n")) catch e { return "{e.line}: {e.message}" }
+  _ = parse_lines(lines) catch e { return "{e.line}: {e.message}" }
   "accepted"
 }
 
@@ -109,7 +110,7 @@ test "mistakes in frames" {
 test "a disc can't be so wide that a seek would overflow the clock" {
   slow = "frame_rate 1000;sectors_per_tick 1000;sector_bytes 1;sectors_per_turn 1;"
     + "track_us 1000000;buffer_sectors 1000000000;scene a;frames 1-5 1000000000;then b;scene b;"
-  widest = parse("{slow}frames 1-5 1000000000".replace(";", "\n"))
+  widest = parse_lines("{slow}frames 1-5 1000000000")
   expect widest.machine.seek_beats(0, 10_000_000_000) == 10_000_000_000_040_000
   expect complaint(slow + each("frames 1-5 1000000000;frames 6 1", "frames 1-10000 1000000000"))
     == "10: crossing the disc would take over 10000000000 seconds"
@@ -134,7 +135,7 @@ test "mistakes in the way out of a scene" {
     == "5: this choice already has a button 'x'"
 }
 
-fn limits_of(lines: Str) -> Limits { parse(lines.replace(";", "\n")).limits }
+fn limits_of(lines: Str) -> Limits { parse_lines(lines).limits }
 
 fn pause_limit(from: SceneId, to: SceneId, ms: LimitMs) -> Limit {
   Limit { freeze: :pause(Branch { from, to }), ms }
@@ -202,7 +203,7 @@ fn chain(a: Str, b: Str, c: Str) -> Text {
   "scene a {a};frames 1 1;then b;scene b {b};frames 1 1;then c;scene c {c};frames 1 1"
 }
 
-fn pins_of(lines: Str) -> Map<Size, SceneId> { parse(lines.replace(";", "\n")).pins.by_place }
+fn pins_of(lines: Str) -> Map<Size, SceneId> { parse_lines(lines).pins.by_place }
 
 test "a heading may pin its scene, which isn't a limit" {
   expect pins_of(chain("", "", "")).is_empty()

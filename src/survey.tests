@@ -1,8 +1,6 @@
 import ./exhaustive { plain_survey }
-import ./samples
+import ./samples { teapot }
 import ./script
-
-const teapot: [u8] = embed "../examples/teapot.story"
 
 test "the survey finds just the freezes that trying everything does" (seed: u32) {
   story = samples.random_story(seed)
