@@ -31,23 +31,33 @@ fn plain_strain(story: Story, order: [SceneId]) -> Int {
   total
 }
 
-test "tightening ends where moving any one scene wouldn't help" (seed: u32) {
-  story = samples.random_story(seed, 7)
-  before = samples.random_order(story, seed)
-  after = tighten(story, before)
-  expect after.sorted() == story.written_order()
-  expect plain_strain(story, after) <= plain_strain(story, before)
-  expect total_strain(story, before) - total_strain(story, after)
-    == F64(plain_strain(story, before) - plain_strain(story, after))
+fn check_tightening(story: Story, seed: u32) {
+  shuffled = samples.random_order(story, seed)
+  after = tighten(story, shuffled)
+  expect after.sorted() == story.written_order() and story.pins.are_in_place(after)
 
-  for from in 0..after.size {
-    for to in 0..after.size {
-      var moved = copy after
+  before = story.pins.put_in_place(shuffled)
+  eased = plain_strain(story, before) - plain_strain(story, after)
+  expect eased >= 0
+  expect total_strain(story, before) - total_strain(story, after) == F64(eased)
+
+  loose = story.pins.loose_scenes(after)
+  for from in 0..loose.size {
+    for to in 0..loose.size {
+      var moved = copy loose
       scene = moved.remove(from)
       moved.insert(to, scene)
-      expect plain_strain(story, moved) >= plain_strain(story, after)
+      expect plain_strain(story, story.pins.put_in_place(moved)) >= plain_strain(story, after)
     }
   }
+}
+
+test "tightening ends where moving any one scene wouldn't help" (seed: u32) {
+  check_tightening(samples.random_story(seed, 7), seed)
+}
+
+test "around pins, tightening ends where moving any one loose scene wouldn't help" (seed: u32) {
+  check_tightening(samples.with_random_pins(samples.random_story(seed, 9), seed), seed)
 }
 
 test "the branch with more weight gets the place after its scene" {
@@ -59,22 +69,4 @@ test "the branch with more weight gets the place after its scene" {
   to = SceneId(each(1, 2))
   weights = Map.of_pairs([(Branch { from: 0, to }, 2.0)])
   expect tighten(story, story.written_order(), weights) == [0, to, 3 - to]
-}
-
-test "around pins, tightening ends where moving any one loose scene wouldn't help" (seed: u32) {
-  story = samples.with_random_pins(samples.random_story(seed, 9), seed)
-  before = samples.random_order(story, seed)
-  after = tighten(story, before)
-  expect after.sorted() == story.written_order() and story.pins.are_in_place(after)
-  expect plain_strain(story, after) <= plain_strain(story, story.pins.put_in_place(before))
-
-  loose = story.pins.loose_scenes(after)
-  for from in 0..loose.size {
-    for to in 0..loose.size {
-      var moved = copy loose
-      scene = moved.remove(from)
-      moved.insert(to, scene)
-      expect plain_strain(story, story.pins.put_in_place(moved)) >= plain_strain(story, after)
-    }
-  }
 }
