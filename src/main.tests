@@ -1,26 +1,6 @@
 // These tests run the real main on a simulated machine.
 import server/scenarios { CommandResult, run_command }
-
-// A tick is 100 ms or 4 beats, a turn is 2 ticks, and the head crosses a track in a tick.
-const fork = """
-  frame_rate 10
-  sector_bytes 1
-  sectors_per_turn 8
-  sectors_per_tick 4
-  settle_ms 0
-  track_us 100000
-  buffer_sectors 12
-
-  scene gate
-    frames 1-8 2
-    choice at 5 for 300 ms
-    on left hall
-    then moat
-  scene hall
-    frames 101-140 2
-  scene moat
-    frames 1-4 2
-  """
+import ./commands/stories { castle, detour, fork, leap, lone_storm, storm_ahead }
 
 fn with_tool(scene: fn()) {
   scenarios.run(main, autostart: false, files: [("fork", fork)], scene)
@@ -233,28 +213,10 @@ test "a bad limit is a mistake in the story" with scenarios {
   })
 }
 
-const leap = """
-  track_us 6000
-  buffer_sectors 96
-  scene gate
-  frames 1-48 12000
-  choice at 37 for 500 ms
-  on dive drain
-  on jump hall within 0 ms
-  then moat
-  scene moat
-  frames 1-24 12000
-  then gate
-  scene drain
-  frames 1-48 12000
-  then gate
-  scene hall
-  frames 1-72 12000
-  """
-
 test "plan accepts a larger total to meet a limit" with scenarios {
+  story = leap(96, jump_ms: 0)
   with_tool(() => {
-    expect run_command("plan -", input: leap) == CommandResult {
+    expect run_command("plan -", input: story) == CommandResult {
       stdout: """
         scene  frames    sectors  tracks  stall ms
         gate     1-48      0-287     0-8         0
@@ -280,8 +242,9 @@ test "plan accepts a larger total to meet a limit" with scenarios {
 }
 
 test "play uses the layout that meets the limit" with scenarios {
+  story = leap(96, jump_ms: 0)
   with_tool(() => {
-    expect run_command("play - dive@480 jump@480", input: leap) == CommandResult {
+    expect run_command("play - dive@480 jump@480", input: story) == CommandResult {
       stdout: """
           ms  event
            0  pause of 42 ms
@@ -304,7 +267,7 @@ test "play uses the layout that meets the limit" with scenarios {
 }
 
 test "plan leaves the least excess if no order meets the limits" with scenarios {
-  story = leap.replace("buffer_sectors 96", "buffer_sectors 48\nmax_pause_ms 250")
+  story = leap(48, max_pause_ms: 250, jump_ms: 0)
   with_tool(() => {
     expect run_command("plan -", input: story) == CommandResult {
       exit_code: 4,
@@ -333,8 +296,9 @@ test "plan leaves the least excess if no order meets the limits" with scenarios 
 }
 
 test "fit finds a smaller buffer, and prints its plan" with scenarios {
+  story = leap(96, jump_ms: 0)
   with_tool(() => {
-    expect run_command("fit -", input: leap) == CommandResult {
+    expect run_command("fit -", input: story) == CommandResult {
       stdout: """
         A buffer of 72 sectors is enough.
 
@@ -361,10 +325,8 @@ test "fit finds a smaller buffer, and prints its plan" with scenarios {
   })
 }
 
-test "fit finds a larger buffer for the story's own order" with scenarios {
-  story = leap
-    .replace("buffer_sectors 96", "buffer_sectors 32\nmax_pause_ms 42")
-    .replace(" within 0 ms", "")
+test "fit finds a larger buffer for the story's own order, whatever its pins" with scenarios {
+  story = each(leap(32, max_pause_ms: 42), leap(6, max_pause_ms: 42, hall_place: 2))
   with_tool(() => {
     expect run_command("fit - --keep-order", input: story) == CommandResult {
       stdout: """
@@ -394,9 +356,8 @@ test "fit finds a larger buffer for the story's own order" with scenarios {
 }
 
 test "fit says when no buffer serves, and when there's no limit" with scenarios {
-  storm = "buffer_sectors 20\nmax_stall_ms 0\nscene storm\nframes 1-240 40000\n"
   with_tool(() => {
-    expect run_command("fit -", input: storm)
+    expect run_command("fit -", input: lone_storm())
       == CommandResult { exit_code: 4, stdout: "No buffer that was tried meets every limit.\n" }
     expect run_command("fit fork") == CommandResult {
       exit_code: 1,
@@ -405,46 +366,8 @@ test "fit says when no buffer serves, and when there's no limit" with scenarios 
   })
 }
 
-const castle = """
-  track_us 6000
-  buffer_sectors 72
-  scene gate
-  frames 1-48 12000
-  choice at 37 for 500 ms
-  on jump hall
-  then moat
-  scene credits
-  frames 1-96 12000
-  scene hall
-  frames 1-72 12000
-  choice at 61 for 500 ms
-  on duck credits
-  then armor
-  scene armor
-  frames 1-36 12000
-  then hall
-  scene moat
-  frames 1-24 12000
-  then gate
-  """
-
-fn pinned(story: Str, places: [(Str, Int)]) -> Text {
-  var text: Text = story
-  for (scene, place) in places {
-    text = text.replace("scene {scene}\n", "scene {scene} place {place}\n")
-  }
-
-  text
-}
-
-fn strict_castle() -> Text {
-  castle
-    .replace("on jump hall", "on jump hall within 0 ms")
-    .replace("on duck credits", "on duck credits within 0 ms")
-}
-
 test "plan arranges the other scenes around the pins" with scenarios {
-  story = pinned(castle, [("gate", 1), ("moat", 5)])
+  story = castle([("gate", 1), ("moat", 5)])
   with_tool(() => {
     expect run_command("plan -", input: story) == CommandResult {
       stdout: """
@@ -473,7 +396,7 @@ test "plan arranges the other scenes around the pins" with scenarios {
 }
 
 test "play begins with the first scene, wherever it's pinned" with scenarios {
-  story = pinned(castle, [("gate", 4), ("hall", 2)])
+  story = castle([("gate", 4), ("hall", 2)])
   with_tool(() => {
     expect run_command("play - wait jump@480 duck@480", input: story) == CommandResult {
       stdout: """
@@ -504,7 +427,7 @@ test "play begins with the first scene, wherever it's pinned" with scenarios {
 }
 
 test "--keep-order leaves the scenes as they're written" with scenarios {
-  story = pinned(castle, [("gate", 1), ("moat", 5)])
+  story = castle([("gate", 1), ("moat", 5)])
   with_tool(() => {
     expect run_command("plan - --keep-order", input: story) == CommandResult {
       stdout: """
@@ -565,7 +488,7 @@ test "a pin moves a scene even if that shortens no pause" with scenarios {
 }
 
 test "pins can make a story miss its limits" with scenarios {
-  story = pinned(strict_castle(), [("gate", 1), ("credits", 2)])
+  story = castle([("gate", 1), ("credits", 2)], button_ms: 0)
   with_tool(() => {
     expect run_command("plan -", input: story) == CommandResult {
       exit_code: 4,
@@ -597,7 +520,7 @@ test "pins can make a story miss its limits" with scenarios {
 }
 
 test "fit sizes the buffer for the pinned layout" with scenarios {
-  story = pinned(strict_castle(), [("gate", 1), ("credits", 2)])
+  story = castle([("gate", 1), ("credits", 2)], button_ms: 0)
   with_tool(() => {
     expect run_command("fit -", input: story) == CommandResult {
       stdout: """
@@ -631,22 +554,22 @@ test "fit sizes the buffer for the pinned layout" with scenarios {
 test "--keep-order moves no scene to its pin" with scenarios {
   command = each("plan - --keep-order", "play - wait --keep-order")
   with_tool(() => {
-    expect run_command(command, input: pinned(castle, [("gate", 4), ("hall", 2)]))
-      == run_command(command, input: castle)
+    expect run_command(command, input: castle([("gate", 4), ("hall", 2)]))
+      == run_command(command, input: castle())
   })
 }
 
 test "a bad pin is a mistake in the story, and a good one isn't a limit" with scenarios {
   plan = each("plan -", "plan - --keep-order")
   with_tool(() => {
-    expect run_command(plan, input: pinned(castle, [("credits", 5), ("armor", 5)]))
+    expect run_command(plan, input: castle([("credits", 5), ("armor", 5)]))
       == CommandResult { exit_code: 1, stderr: "cabinet: line 15: 'credits' already has place 5\n" }
-    expect run_command(plan, input: pinned(castle, [("credits", 6)])) == CommandResult {
+    expect run_command(plan, input: castle([("credits", 6)])) == CommandResult {
       exit_code: 1,
       stderr: "cabinet: line 8: expected a number from 1 to 5, but found '6'\n",
     }
 
-    expect run_command("fit -", input: pinned(castle, [("gate", 1)])) == CommandResult {
+    expect run_command("fit -", input: castle([("gate", 1)])) == CommandResult {
       exit_code: 1,
       stderr: "cabinet: line 1: the story has no limit to fit the buffer to\n",
     }
@@ -655,20 +578,6 @@ test "a bad pin is a mistake in the story, and a good one isn't a limit" with sc
 
 const pins_unused =
   "cabinet: the pins weren't used: each order tried with them was worse than the story's own\n"
-
-// As it's written, this has no pause. With c between them, a has to wait for b.
-const detour = """
-  track_us 100000
-  buffer_sectors 12
-  scene a place 1
-  frames 1-24 4000
-  then b
-  scene b place 3
-  frames 1-24 4000
-  then c
-  scene c
-  frames 1-240 4000
-  """
 
 test "pins that would make the layout worse aren't used, and it says so" with scenarios {
   command = each("plan -", "play -")
@@ -691,15 +600,10 @@ test "fit accepts no buffer that meets the limits only without the pins" with sc
 }
 
 // The written order meets this limit with 90 sectors, but one with hall second needs 102.
-fn pinned_leap(buffer_sectors: Int) -> Text {
-  pinned(leap, [("hall", 2)])
-    .replace("buffer_sectors 96", "buffer_sectors {buffer_sectors}\nmax_pause_ms 42")
-    .replace(" within 0 ms", "")
-}
-
 test "fit doesn't give up a pin to save buffer" with scenarios {
+  story = leap(256, max_pause_ms: 42, hall_place: 2)
   with_tool(() => {
-    expect run_command("fit -", input: pinned_leap(256)) == CommandResult {
+    expect run_command("fit -", input: story) == CommandResult {
       stdout: """
         A buffer of 102 sectors is enough.
 
@@ -727,63 +631,24 @@ test "fit doesn't give up a pin to save buffer" with scenarios {
 }
 
 test "fit says when no buffer serves with the pins in place" with scenarios {
+  story = leap(6, max_pause_ms: 42, hall_place: 2)
   with_tool(() => {
-    expect run_command("fit -", input: pinned_leap(6)) == CommandResult {
+    expect run_command("fit -", input: story) == CommandResult {
       exit_code: 4,
       stdout: "No buffer that was tried meets every limit with the pins in place.\n",
     }
   })
 }
 
-test "fit ignores the pins with --keep-order" with scenarios {
-  storm = "buffer_sectors 20\nmax_stall_ms 0\nscene storm place 1\nframes 1-240 40000\n"
+test "with --keep-order, fit doesn't blame the pins when no buffer serves" with scenarios {
   with_tool(() => {
-    expect run_command("fit - --keep-order", input: pinned_leap(6)) == CommandResult {
-      stdout: """
-        A buffer of 90 sectors is enough.
-
-        scene  frames   sectors  tracks  stall ms
-        gate     1-48     0-287     0-8         0
-        moat     1-24   288-431    9-13         0
-        drain    1-48   432-719   13-22         0
-        hall     1-72  720-1151   22-35         0
-
-        from   on         to     pause ms
-        gate   dive       drain      0-42
-        gate   jump       hall       0-42
-        gate   (timeout)  moat          0
-        moat   (always)   gate          0
-        drain  (always)   gate          0
-
-        The first picture takes 42 ms.
-        The longest pauses and stalls add up to 84 ms.
-        In the story's own order, they add up to 84 ms.
-        Every limit is met.
-
-        """,
-    }
-
-    expect run_command("fit - --keep-order", input: storm)
+    expect run_command("fit - --keep-order", input: lone_storm(place: 1))
       == CommandResult { exit_code: 4, stdout: "No buffer that was tried meets every limit.\n" }
   })
 }
 
-// The storm's frames are to follow.
-const storm_ahead = """
-  buffer_sectors 1024
-  scene gate
-  frames 1-48 12000
-  choice at 25 for 1000 ms
-  on left storm within 250 ms
-  then hall
-  scene hall
-  frames 1-48 12000
-  scene storm
-
-  """
-
 test "a scene doesn't wait for a buffer that its light opening would fill" with scenarios {
-  story = storm_ahead + "frames 1-240 12000\nframes 241-720 40000\n"
+  story = storm_ahead("frames 1-240 12000\nframes 241-720 40000")
   with_tool(() => {
     expect run_command("plan -", input: story) == CommandResult {
       stdout: """
@@ -807,7 +672,7 @@ test "a scene doesn't wait for a buffer that its light opening would fill" with 
 }
 
 test "a scene with a heavy opening waits" with scenarios {
-  story = storm_ahead + "frames 1-48 40000\nframes 49-240 4000\nframes 241-250 600000\n"
+  story = storm_ahead("frames 1-48 40000\nframes 49-240 4000\nframes 241-250 600000")
   with_tool(() => {
     expect run_command("play - left@0 --keep-order", input: story) == CommandResult {
       stdout: """
@@ -842,7 +707,7 @@ test "a scene with a heavy opening waits" with scenarios {
 }
 
 test "a scene waits if that saves it from stalling" with scenarios {
-  story = storm_ahead + "frames 1-24 12000\nframes 25-120 40000\n"
+  story = storm_ahead("frames 1-24 12000\nframes 25-120 40000")
   with_tool(() => {
     expect run_command("plan - --keep-order", input: story) == CommandResult {
       exit_code: 4,
@@ -869,13 +734,14 @@ test "a scene waits if that saves it from stalling" with scenarios {
 test "the opening of a long chain can be pinned last" with scenarios {
   var story = "", timeline = "     ms  event\n      0  pause of 11167 ms\n"
   for id in 0..400 {
-    story.add("scene s{id}\nframes 1-240 24000 9000 9000\n")
+    pin = if id == 0 { " place 400" } else { "" }
+    story.add("scene s{id}{pin}\nframes 1-240 24000 9000 9000\n")
     if id < 399 { story.add("then s{id + 1}\n") }
     timeline.add("{11167 + id * 10_000}".pad_start(7) + "  s{id} 1-240\n")
   }
 
   with_tool(() => {
-    expect run_command("play -", input: pinned(story, [("s0", 400)]))
+    expect run_command("play -", input: story)
       == CommandResult { stdout: "{timeline}4011167  the end\n" }
   })
 }
