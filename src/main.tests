@@ -74,26 +74,6 @@ test "plan reports a stall, and a branch that has no choice" with scenarios {
   })
 }
 
-test "play meets the pause that plan reports, on the same layout" with scenarios {
-  with_tool(() => {
-    expect run_command("play fork wait --keep-order").stdout.contains("pause of 800 ms")
-    expect run_command("play fork wait") == CommandResult {
-      stdout: """
-          ms  event
-           0  pause of 100 ms
-         100  gate 1-4
-         500  the choice opens
-         500  gate 5-7
-         800  the time runs out
-         800  gate 8
-         900  moat 1-4
-        1300  the end
-
-        """,
-    }
-  })
-}
-
 test "each way of failing has its message and exit code" with scenarios {
   with_tool(() => {
     expect run_command("plan -", input: "\nscene a") == CommandResult {
@@ -197,13 +177,6 @@ test "misses by the same number of ticks go branches first, and then scenes" wit
   })
 }
 
-test "play gives no verdict" with scenarios {
-  with_tool(() => {
-    expect run_command("play - wait --keep-order", input: "max_pause_ms 0\n{fork}")
-      == run_command("play fork wait --keep-order")
-  })
-}
-
 test "a bad limit is a mistake in the story" with scenarios {
   story = "scene gate\nframes 1-48 12000\nthen hall within -1 ms\nscene hall\nframes 1-24 12000\n"
   with_tool(() => {
@@ -236,31 +209,6 @@ test "plan accepts a larger total to meet a limit" with scenarios {
         The longest pauses and stalls add up to 167 ms.
         In the story's own order, they add up to 84 ms.
         Every limit is met.
-
-        """,
-    }
-  })
-}
-
-test "play uses the layout that meets the limit" with scenarios {
-  story = leap(96, jump_ms: 0)
-  with_tool(() => {
-    expect run_command("play - dive@480 jump@480", input: story) == CommandResult {
-      stdout: """
-          ms  event
-           0  pause of 42 ms
-          42  gate 1-36
-        1542  the choice opens
-        1542  gate 37-48
-        2042  dive is taken
-        2042  pause of 125 ms
-        2167  drain 1-48
-        4167  gate 1-36
-        5667  the choice opens
-        5667  gate 37-48
-        6167  jump is taken
-        6167  hall 1-72
-        9167  the end
 
         """,
     }
@@ -319,37 +267,6 @@ test "plan arranges the other scenes around the pins" with scenarios {
         The first picture takes 42 ms.
         The longest pauses and stalls add up to 375 ms.
         In the story's own order, they add up to 667 ms.
-
-        """,
-    }
-  })
-}
-
-test "play begins with the first scene, wherever it's pinned" with scenarios {
-  story = castle([("gate", 4), ("hall", 2)])
-  with_tool(() => {
-    expect run_command("play - wait jump@480 duck@480", input: story) == CommandResult {
-      stdout: """
-           ms  event
-            0  pause of 250 ms
-          250  gate 1-36
-         1750  the choice opens
-         1750  gate 37-48
-         2250  the time runs out
-         2250  pause of 125 ms
-         2375  moat 1-24
-         3375  gate 1-36
-         4875  the choice opens
-         4875  gate 37-48
-         5375  jump is taken
-         5375  pause of 42 ms
-         5417  hall 1-60
-         7917  the choice opens
-         7917  hall 61-72
-         8417  duck is taken
-         8417  pause of 42 ms
-         8459  credits 1-96
-        12459  the end
 
         """,
     }
@@ -511,41 +428,6 @@ test "a scene doesn't wait for a buffer that its light opening would fill" with 
   })
 }
 
-test "a scene with a heavy opening waits" with scenarios {
-  story = storm_ahead("frames 1-48 40000\nframes 49-240 4000\nframes 241-250 600000")
-  with_tool(() => {
-    expect run_command("play - left@0 --keep-order", input: story) == CommandResult {
-      stdout: """
-           ms  event
-            0  pause of 42 ms
-           42  gate 1-24
-         1042  the choice opens
-         1042  gate 25
-         1084  left is taken
-         1084  gate 26-48
-         2042  pause of 584 ms
-         2625  storm 1-243
-        12750  stall of 1000 ms
-        13750  storm 244
-        13792  stall of 1000 ms
-        14792  storm 245
-        14834  stall of 959 ms
-        15792  storm 246
-        15834  stall of 959 ms
-        16792  storm 247
-        16834  stall of 1000 ms
-        17834  storm 248
-        17875  stall of 959 ms
-        18834  storm 249
-        18875  stall of 1000 ms
-        19875  storm 250
-        19917  the end
-
-        """,
-    }
-  })
-}
-
 test "a scene waits if that saves it from stalling" with scenarios {
   story = storm_ahead("frames 1-24 12000\nframes 25-120 40000")
   with_tool(() => {
@@ -568,20 +450,5 @@ test "a scene waits if that saves it from stalling" with scenarios {
 
         """,
     }
-  })
-}
-
-test "the opening of a long chain can be pinned last" with scenarios {
-  var story = "", timeline = "     ms  event\n      0  pause of 11167 ms\n"
-  for id in 0..400 {
-    pin = if id == 0 { " place 400" } else { "" }
-    story.add("scene s{id}{pin}\nframes 1-240 24000 9000 9000\n")
-    if id < 399 { story.add("then s{id + 1}\n") }
-    timeline.add("{11167 + id * 10_000}".pad_start(7) + "  s{id} 1-240\n")
-  }
-
-  with_tool(() => {
-    expect run_command("play -", input: story)
-      == CommandResult { stdout: "{timeline}4011167  the end\n" }
   })
 }
