@@ -163,3 +163,12 @@ test "with --keep-order, fit doesn't blame the pins when no buffer serves" with 
       == CommandResult { exit_code: 4, stdout: "No buffer that was tried meets every limit.\n" }
   })
 }
+
+test "a pin isn't a limit" with scenarios {
+  with_tool(() => {
+    expect run_command("fit -", input: castle([("gate", 1)])) == CommandResult {
+      exit_code: 1,
+      stderr: "cabinet: line 1: the story has no limit to fit the buffer to\n",
+    }
+  })
+}
