@@ -31,6 +31,25 @@ test "each way of failing has its message and exit code" with scenarios {
   })
 }
 
+test "a scene that can't be reached is a mistake in the story" with scenarios {
+  story = """
+    scene gate
+      frames 1-24 12000
+
+    # Nothing leads here.
+    scene attic
+      frames 1-24 12000
+      then gate
+    """
+
+  with_tool(() => {
+    expect run_command("plan -", input: story) == CommandResult {
+      exit_code: 1,
+      stderr: "cabinet: line 5: no route from the first scene leads to 'attic'\n",
+    }
+  })
+}
+
 test "a bad limit is a mistake in the story" with scenarios {
   story = "scene gate\nframes 1-48 12000\nthen hall within -1 ms\nscene hall\nframes 1-24 12000\n"
   with_tool(() => {
@@ -61,7 +80,7 @@ test "--keep-order moves no scene to its pin" with scenarios {
   })
 }
 
-const pins_unused =
+pub const pins_unused =
   "cabinet: the pins weren't used: each order tried with them was worse than the story's own\n"
 
 test "pins that would make the layout worse aren't used, and it says so" with scenarios {

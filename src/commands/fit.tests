@@ -63,6 +63,38 @@ test "fit finds a larger buffer for the story's own order, whatever its pins" wi
   })
 }
 
+test "fit comes down to the largest frame if stalls have no limit" with scenarios {
+  story = """
+    max_pause_ms 5000
+    scene gate
+      frames 1-24 14000 4000
+      then hall
+    scene hall
+      frames 1-24 4000
+    """
+
+  with_tool(() => {
+    expect run_command("fit -", input: story) == CommandResult {
+      stdout: """
+        A buffer of 7 sectors is enough.
+
+        scene  frames  sectors  tracks  stall ms
+        gate     1-24    0-107     0-3      1834
+        hall     1-24  108-155     3-4         0
+
+        from  on        to    pause ms
+        gate  (always)  hall         0
+
+        The first picture takes 42 ms.
+        The longest pauses and stalls add up to 1834 ms.
+        In the story's own order, they add up to 1834 ms.
+        Every limit is met.
+
+        """,
+    }
+  })
+}
+
 test "fit sizes the buffer for the pinned layout" with scenarios {
   story = castle([("gate", 1), ("credits", 2)], button_ms: 0)
   with_tool(() => {
@@ -165,8 +197,9 @@ test "with --keep-order, fit doesn't blame the pins when no buffer serves" with 
 }
 
 test "a pin isn't a limit" with scenarios {
+  story = each(castle([("gate", 1)]), leap(96, hall_place: 2))
   with_tool(() => {
-    expect run_command("fit -", input: castle([("gate", 1)])) == CommandResult {
+    expect run_command("fit -", input: story) == CommandResult {
       exit_code: 1,
       stderr: "cabinet: line 1: the story has no limit to fit the buffer to\n",
     }

@@ -1,6 +1,6 @@
 // The `plan` command, from its arguments to all that it prints.
 import server/scenarios { CommandResult, run_command }
-import /src/main { with_tool }
+import /src/main { pins_unused, with_tool }
 import ./stories { castle, fork, leap, storm_ahead }
 
 test "plan prints the layout and the pauses" with scenarios {
@@ -346,6 +346,34 @@ test "a pin moves a scene even if that shortens no pause" with scenarios {
         In the story's own order, they add up to 0 ms.
 
         """,
+    }
+  })
+}
+
+test "plan keeps a written order that pauses, if every pinned one is worse" with scenarios {
+  story = leap(96, hall_place: 2)
+  with_tool(() => {
+    expect run_command("plan -", input: story) == CommandResult {
+      stdout: """
+        scene  frames   sectors  tracks  stall ms
+        gate     1-48     0-287     0-8         0
+        moat     1-24   288-431    9-13         0
+        drain    1-48   432-719   13-22         0
+        hall     1-72  720-1151   22-35         0
+
+        from   on         to     pause ms
+        gate   dive       drain      0-42
+        gate   jump       hall       0-42
+        gate   (timeout)  moat          0
+        moat   (always)   gate          0
+        drain  (always)   gate          0
+
+        The first picture takes 42 ms.
+        The longest pauses and stalls add up to 84 ms.
+        In the story's own order, they add up to 84 ms.
+
+        """,
+      stderr: pins_unused,
     }
   })
 }

@@ -1,7 +1,7 @@
 // The `play` command, from its arguments to all that it prints.
-import server/scenarios { CommandResult, run_command }
+import server/scenarios { CommandResult, run_command, write_file }
 import /src/main { with_tool }
-import ./stories { castle, fork, leap, storm_ahead }
+import ./stories { castle, fork, leap, riddle, storm_ahead }
 
 test "play meets the pause that plan reports, on the same layout" with scenarios {
   with_tool(() => {
@@ -19,6 +19,113 @@ test "play meets the pause that plan reports, on the same layout" with scenarios
         1300  the end
 
         """,
+    }
+  })
+}
+
+test "play holds the last picture, and takes a press until the time is up" with scenarios {
+  with_tool(() => {
+    write_file("riddle.story", riddle)
+    expect run_command("play riddle.story left@2000 left@1999 wait --keep-order") == CommandResult {
+      stdout: """
+          ms  event
+           0  pause of 34 ms
+          34  riddle 101-124
+         834  the choice opens
+         834  riddle 125-130
+        1034  the last picture is held for 1800 ms
+        2834  the time runs out
+        2834  pit 1-15
+        3334  riddle 101-124
+        4134  the choice opens
+        4134  riddle 125-130
+        4334  the last picture is held for 1800 ms
+        6134  left is taken
+        6134  vault 0-44
+        7634  the end
+
+        """,
+    }
+  })
+}
+
+test "play stops the timer during a stall, and takes a press in one" with scenarios {
+  story = """
+    buffer_sectors 40
+    scene rapids
+      frames 1-6 80000
+      choice at 2 for 125 ms
+      on duck bank
+      then rapids
+    scene bank
+      frames 1-12 4000
+      choice at 10 for 100 ms
+      on up rapids
+      then bank
+    """
+
+  with_tool(() => {
+    expect run_command("play - duck@300 --keep-order", input: story) == CommandResult {
+      stdout: """
+          ms  event
+           0  pause of 167 ms
+         167  rapids 1
+         209  stall of 209 ms
+         417  the choice opens
+         417  rapids 2
+         459  stall of 209 ms
+         667  rapids 3
+         709  stall of 42 ms
+         750  duck is taken
+         750  stall of 167 ms
+         917  rapids 4
+         959  stall of 209 ms
+        1167  rapids 5
+        1209  stall of 209 ms
+        1417  rapids 6
+        1459  pause of 84 ms
+        1542  bank 1-9
+        1917  the choice opens
+        1917  there are no more moves
+
+        """,
+    }
+  })
+}
+
+test "play stops once the story could only repeat" with scenarios {
+  story = """
+    scene title
+      frames 1-48 12000
+      then demo
+    scene demo
+      frames 1-96 12000
+      then scores
+    scene scores
+      frames 1-24 4000
+      then demo
+    """
+
+  with_tool(() => {
+    expect run_command("play -", input: story) == CommandResult {
+      stdout: """
+          ms  event
+           0  pause of 42 ms
+          42  title 1-48
+        2042  demo 1-96
+        6042  scores 1-24
+        7042  the story repeats from here, with no more choices
+
+        """,
+    }
+  })
+}
+
+test "play refuses a button that the choice doesn't have" with scenarios {
+  with_tool(() => {
+    expect run_command("play - right@100", input: riddle) == CommandResult {
+      exit_code: 2,
+      stderr: "cabinet: 'right' isn't one of that choice's buttons: left\n",
     }
   })
 }

@@ -35,6 +35,21 @@ pub const detour = """
   frames 1-240 4000
   """
 
+// Its choice outlasts its scene.
+pub const riddle = """
+  frame_rate 30
+  scene riddle
+    frames 101-130 12000
+    choice at 125 for 2000 ms
+    on left vault
+    then pit
+  scene pit
+    frames 1-15 9000
+    then riddle
+  scene vault
+    frames 0-44 20000 6000
+  """
+
 // A choice with two ways back to it, and one way on. `jump_ms` limits the pause on that one.
 pub fn leap(
   buffer_sectors: Int,
