@@ -5,12 +5,6 @@ import ./pins { Pins }
 import ./samples { teapot }
 import ./script
 
-test "the example's seeks are all hidden" {
-  set_time_limit(120s)
-  outcome = choose(script.parse(teapot))
-  expect outcome.written.survey.total() > 100 and outcome.best.survey.total() == 0
-}
-
 test "the answer is an order of the scenes, with its own survey, and no worse" (seed: u32) {
   story = samples.random_story(seed)
   outcome = choose(story, effort: 20_000)
@@ -33,13 +27,6 @@ test "for some tiny stories, it finds the best of all the orders" {
     )
     expect choose(story, effort: 300_000).best.survey.total() == least.survey.total()
   }
-}
-
-// A story has no other way to say that the player can take as long as they like.
-test "a choice that lasts an hour doesn't spoil the example's layout" {
-  set_time_limit(120s)
-  outcome = choose(script.parse(teapot.replace("for 3000 ms", "for 3600000 ms")))
-  expect outcome.best.survey.total() == 0
 }
 
 fn plain_score(story: Story, order: [SceneId]) -> (Int, Int) {
@@ -68,18 +55,6 @@ test "a small story with a limit gets the first of its best orders, whatever the
   story = samples.with_random_limits(samples.random_story(seed, 5), seed)
   ranked = all_orders(story.written_order()).map(order => (plain_score(story, order), copy order))
   expect choose(story, effort: 0).best.order == ranked.sorted()[0].1
-}
-
-test "with 160 sectors, the example's winning route can do without pauses" {
-  set_time_limit(480s)
-  var text = teapot.replace("buffer_sectors 256", "buffer_sectors 160")
-  for button in ["jump great_hall", "left stairs", "jump library", "left lair", "duck teapot"] {
-    text = text.replace("on {button}", "on {button} within 0 ms")
-  }
-
-  story = script.parse(text)
-  found = plain_survey(Disc(story, choose(story).best.order))
-  expect story.limits.all.map(limit => plain_longest(found, limit)) == [0, 0, 0, 0, 0]
 }
 
 test "limits never give a worse score than the order that's found without them" (seed: u32) {
@@ -127,7 +102,32 @@ test "a search keeps its pins, unless that's worse than the story's own order" (
   }
 }
 
-test "the example can begin with its opening and end with its ending" {
+test "the teapot story's seeks are all hidden" {
+  set_time_limit(120s)
+  outcome = choose(script.parse(teapot))
+  expect outcome.written.survey.total() > 100 and outcome.best.survey.total() == 0
+}
+
+// A story has no other way to say that the player can take as long as they like.
+test "a choice that lasts an hour doesn't spoil the teapot story's layout" {
+  set_time_limit(120s)
+  outcome = choose(script.parse(teapot.replace("for 3000 ms", "for 3600000 ms")))
+  expect outcome.best.survey.total() == 0
+}
+
+test "with 160 sectors, the teapot story's winning route can do without pauses" {
+  set_time_limit(480s)
+  var text = teapot.replace("buffer_sectors 256", "buffer_sectors 160")
+  for button in ["jump great_hall", "left stairs", "jump library", "left lair", "duck teapot"] {
+    text = text.replace("on {button}", "on {button} within 0 ms")
+  }
+
+  story = script.parse(text)
+  found = plain_survey(Disc(story, choose(story).best.order))
+  expect story.limits.all.map(limit => plain_longest(found, limit)) == [0, 0, 0, 0, 0]
+}
+
+test "the teapot story can begin with its opening and end with its ending" {
   set_time_limit(120s)
   story = script.parse(
     teapot
@@ -141,7 +141,7 @@ test "the example can begin with its opening and end with its ending" {
 }
 
 // As with tiny stories, the search doesn't promise this.
-test "with all but a few of the example's scenes pinned, it finds the best order for the rest" {
+test "with most of the teapot story's scenes pinned, it finds the best order for the rest" {
   set_time_limit(120s)
   loose = [0, 5, 7, 9].first_items(each(0, 1, 2, 4)).map(id => SceneId(id))
   free = script.parse(teapot)

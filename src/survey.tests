@@ -13,7 +13,7 @@ test "the survey finds just the freezes that trying everything does" (seed: u32)
 
 // Its scenes are long enough for runs to join at many checkpoints, and a small buffer makes it
 // stall.
-test "it does so for the example too" {
+test "it does so for the teapot story too" {
   set_time_limit(120s)
   story = script.parse(teapot.replace("buffer_sectors 256", "buffer_sectors {each(40, 256)}"))
   disc = Disc(story, story.written_order())
