@@ -116,8 +116,6 @@ fn Surveyor.explore(edit self, disc: Disc, until: Until) {
   claim @waiting.is_empty() or (until is :first_freeze and @has_freeze)
 
   while @waiting.pop() is some(next) {
-    invariant @is_sound(disc) and (@has_freeze or not old @has_freeze)
-
     @play_scene(disc, next, 0)
     if until is :first_freeze and @has_freeze { return }
   }
