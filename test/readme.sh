@@ -11,7 +11,7 @@ test -s shown
 
 sed -n 's/^\$ //p' shown | while read -r command; do
   printf '$ %s\n' "$command"
-  sh -c "$(echo "$command" | sed 's|tmp/main|"$PROGRAM"|')" < /dev/null
+  sh -c "$(echo "$command" | sed 's|tmp/main|"$PROGRAM"|')" < /dev/null 2>&1
 done > printed
 
 diff shown printed
